@@ -1,0 +1,19 @@
+# Notes
+
+## Open questions about the spec
+- **What shape is the back cross aisle when the aisles differ in length?** The spec takes "aisle
+  lengths" but doesn't say. Here the front is straight, and the back runs in a straight line from
+  the end of each aisle to the end of the next. A back that goes in right-angled steps would be
+  longer, and could change which route is shortest.
+- **Does the width of an aisle count?** Here it doesn't. The picker walks on center lines, and
+  reaches the shelves on both sides from there.
+
+## Rules that must always hold
+1. No round trip that collects my items is shorter than the one I'm given.
+2. The route starts and ends at the depot, and never cuts through shelves.
+3. I collect every item on my list exactly once, at the place where it is.
+4. The steps add up to exactly the length that's reported.
+5. The same layout and items give the same route, however the list is ordered, and ties go the way
+   that the README says.
+6. A layout or an item that makes no sense is refused with the reason, and never guessed at.
+7. Hundreds of picks are planned with no wait that I'd notice.
