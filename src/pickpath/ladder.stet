@@ -1,0 +1,92 @@
+// The warehouse as the solver sees it: a row of columns between the two cross aisles. Distances
+// here are whole numbers of a Length's smallest unit.
+import ./layout { Layout }
+import ./picks { Pick }
+
+// An aisle, or the place of a depot that isn't in front of an aisle.
+pub data Column {
+  aisle: Int?,
+  length: Int,  // 0 if there's no aisle
+  front_offset: Int,
+  back_offset: Int,
+  depths: List<Int>,  // where the route has to stop, in order. The depot is a stop at depth 0
+}
+
+pub data Ladder { columns: List<Column>, depot: Size }
+
+// How a route uses one column. With `dips`, it goes in that far from each end and turns back.
+pub type Way = dips(from_front: Int, from_back: Int) | through_once | through_twice
+
+// The picks have to be in the warehouse, and sorted.
+pub fn Ladder.new(layout: Layout, picks: [Pick]) -> Ladder {
+  var columns = List<Column>()
+  for at, aisle in layout.aisles {
+    columns.push(Column {
+      aisle: at + 1,
+      length: aisle.length.units,
+      front_offset: aisle.front_offset.units,
+      back_offset: aisle.back_offset.units,
+      depths: [],
+    })
+  }
+
+  for pick in picks { columns[pick.aisle - 1].depths.push(pick.depth.units) }
+
+  front_offset = layout.depot.units
+  depot = columns.find_where(column => column.front_offset >= front_offset) else columns.size
+  if depot == columns.size or columns[depot].front_offset != front_offset {
+    // Nothing turns at the back of this column, so it can share a neighbor's offset there.
+    back_offset = columns[min(depot, columns.size - 1)].back_offset
+    columns.insert(depot, Column { aisle: none, length: 0, front_offset, back_offset, depths: [] })
+  }
+
+  columns[depot].depths.insert(0, 0)
+  Ladder { columns, depot }
+}
+
+pub fn Column.has_stop_at_front(self) -> Bool { @depths.first() == 0 }
+
+pub fn Column.has_stop_at_back(self) -> Bool { @length > 0 and @depths.last() == @length }
+
+// The depths that divide the column into stretches: its two ends, and each stop between them.
+pub fn Column.marks(self) -> List<Int> {
+  var marks: List<Int> = [0]
+  for depth in @depths {
+    if marks[marks.size - 1] < depth < @length { marks.push(depth) }
+  }
+
+  marks.push(@length)
+  marks
+}
+
+// Every way that a shortest route might use the column. It either walks right through, or leaves
+// out one stretch and walks the others twice.
+//
+// Their order is the rule for ties: of any two, the earlier one is first to walk a stretch fewer
+// times, counting from the front.
+pub fn Column.ways(self) -> List<Way> {
+  if @length == 0 { return [:dips(0, 0)] }
+
+  marks = @marks()
+  var ways: List<Way> = [:dips(0, @length - marks[1]), :through_once]
+  for at in 2..marks.size { ways.push(:dips(marks[at - 1], @length - marks[at])) }
+  ways.push(:through_twice)
+  ways
+}
+
+// How many times it goes from one cross aisle to the other.
+pub fn Way.crossings(self) -> Int {
+  match self {
+    :dips(_, _) => 0
+    :through_once => 1
+    :through_twice => 2
+  }
+}
+
+pub fn Way.distance(self, column_length: Int) -> Int {
+  match self {
+    :dips(from_front, from_back) => 2 * (from_front + from_back)
+    :through_once => column_length
+    :through_twice => 2 * column_length
+  }
+}
