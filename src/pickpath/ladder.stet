@@ -83,6 +83,10 @@ pub fn Way.crossings(self) -> Int {
   }
 }
 
+pub fn Way.enters_front(self) -> Bool { self is not :dips(0, _) }
+
+pub fn Way.enters_back(self) -> Bool { self is not :dips(_, 0) }
+
 pub fn Way.distance(self, column_length: Int) -> Int {
   match self {
     :dips(from_front, from_back) => 2 * (from_front + from_back)
