@@ -14,6 +14,8 @@ pub data Column {
 
 pub data Ladder { columns: List<Column>, depot: Size }
 
+pub data Spot { column: Size, depth: Int }
+
 // How a route uses one column. With `dips`, it goes in that far from each end and turns back.
 pub type Way = dips(from_front: Int, from_back: Int) | through_once | through_twice
 
@@ -42,6 +44,12 @@ pub fn Ladder.new(layout: Layout, picks: [Pick]) -> Ladder {
 
   columns[depot].depths.insert(0, 0)
   Ladder { columns, depot }
+}
+
+pub fn Ladder.depot_spot(self) -> Spot { Spot { column: @depot, depth: 0 } }
+
+pub fn Ladder.back_end(self, column: Size) -> Spot {
+  Spot { column, depth: @columns[column].length }
 }
 
 pub fn Column.has_stop_at_front(self) -> Bool { @depths.first() == 0 }

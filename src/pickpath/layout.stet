@@ -44,7 +44,8 @@ pub LayoutError is Shown {
 pub fn show(length: Length) -> Text { length.text().without_trailing_zeros() }
 
 // `spacings` has the distance from the center of each aisle to the center of the next.
-pub fn Layout.new(aisle_lengths: [Length], spacings: [Length], depot: Length) -> Layout {
+pub fn Layout.new(aisle_lengths: [Length], spacings: [Length], depot: Length) -> Layout
+    fails LayoutError {
   check_dimensions(aisle_lengths, spacings, depot)
 
   var aisles: List<Aisle> = [Aisle { length: aisle_lengths[0], front_offset: 0, back_offset: 0 }]
@@ -61,7 +62,8 @@ pub fn Layout.new(aisle_lengths: [Length], spacings: [Length], depot: Length) ->
   Layout { aisles, depot }
 }
 
-pub fn Layout.evenly_spaced(aisle_lengths: [Length], spacing: Length, depot: Length) -> Layout {
+pub fn Layout.evenly_spaced(aisle_lengths: [Length], spacing: Length, depot: Length) -> Layout
+    fails LayoutError {
   Layout.new(aisle_lengths, List.filled(max(aisle_lengths.size - 1, 0), spacing), depot)
 }
 

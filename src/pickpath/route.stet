@@ -11,11 +11,11 @@ pub data Step { from: Point, to: Point, along: Corridor, length: Length, picks: 
 pub data Route { steps: List<Step>, length: Length }
 
 // A point where the picker turns or collects something.
-pub data Stop { point: Point, picks: List<Pick> }
+internal data Stop { point: Point, picks: List<Pick> }
 
 // Joins up the stops, starting from the depot. Returns none unless that's a round trip which keeps
 // to the corridors and collects exactly these picks, so whatever chose the stops isn't trusted.
-pub fn Route.through(layout: Layout, stops: [Stop], picks: [Pick]) -> Route? {
+internal fn Route.through(layout: Layout, stops: [Stop], picks: [Pick]) -> Route? {
   var steps = List<Step>(), length: Length = 0, from = Point.depot
   for stop in stops {
     step = try step_to(layout, from, stop)

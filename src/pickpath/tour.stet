@@ -1,0 +1,133 @@
+// Puts the stretches that a plan chose into the order in which they're walked.
+import ./ladder { Ladder, Spot }
+import ./layout { Length }
+import ./picks { Pick }
+import ./route { Point, Stop }
+import ./sweep { Plan }
+
+// Where the picker turns or collects something. `picks` are the ladder's own, and sorted.
+internal fn stops_in_order(ladder: Ladder, plan: Plan, picks: [Pick]) -> List<Stop> {
+  var waiting = picks.group_by(pick => (pick.aisle, pick.depth.units)), stops = List<Stop>()
+  path = spots_in_order(ladder, plan)
+  for at, spot in path {
+    collected = if ladder.columns[spot.column].aisle is some(aisle) {
+      waiting.swap_remove((aisle, spot.depth)) else []
+    } else {
+      []
+    }
+
+    if not collected.is_empty() or is_turn_or_end(path, at) {
+      stops.push(Stop { point: point_at(ladder, spot), picks: collected })
+    }
+  }
+
+  stops
+}
+
+fn is_turn_or_end(path: [Spot], at: Size) -> Bool {
+  if at == 0 { return false }
+  at == path.size - 1 or heading(path[at - 1], path[at]) != heading(path[at], path[at + 1])
+}
+
+type Heading = left | right | to_front | to_back
+
+fn heading(from: Spot, to: Spot) -> Heading {
+  if to.column != from.column {
+    return if to.column < from.column { :left } else { :right }
+  }
+
+  if to.depth < from.depth { :to_front } else { :to_back }
+}
+
+fn point_at(ladder: Ladder, spot: Spot) -> Point {
+  if spot == ladder.depot_spot() { return :depot }
+
+  aisle = ladder.columns[spot.column].aisle else panic("only the depot's column has no aisle")
+  :in_aisle(aisle, Length.units(spot.depth))
+}
+
+// Every junction and pick that's passed, from the depot back to the depot.
+fn spots_in_order(ladder: Ladder, plan: Plan) -> List<Spot> {
+  var path: List<Spot> = [ladder.depot_spot()], seen = Set<Spot>()
+  for junction in junctions_in_order(ladder, plan) {
+    walk_to(ladder, edit path, junction)
+
+    // A dip is made the first time that its end of the aisle is reached.
+    if seen.has(junction) { continue }
+    seen.add(junction)
+    :dips(from_front, from_back) = plan.choices[junction.column].way else continue
+    depth = if junction.depth == 0 { from_front } else { junction.depth - from_back }
+    walk_to(ladder, edit path, Spot { ..junction, depth })
+    walk_to(ladder, edit path, junction)
+  }
+
+  path
+}
+
+// Adds `to`, after any picks on the way there.
+fn walk_to(ladder: Ladder, edit path: List<Spot>, to: Spot) {
+  from = path[path.size - 1]
+  if from == to { return }
+
+  if from.column == to.column {
+    (low, high) = (min(from.depth, to.depth), max(from.depth, to.depth))
+    var passed = ladder.columns[to.column].marks().filter(depth => low < depth < high)
+    if to.depth < from.depth { passed.reverse() }
+    for depth in passed { path.push(Spot { ..to, depth }) }
+  }
+
+  path.push(to)
+}
+
+// How many more times a column's aisle is to be walked through, and the cross aisles to its right.
+data Unwalked { aisle: Int, front: Int, back: Int }
+
+// Hierholzer's method. It walks until it's stuck, and then backs up, splicing in a loop wherever
+// something was left. So each junction is left by the first exit that lets the walk be finished.
+fn junctions_in_order(ladder: Ladder, plan: Plan) -> List<Spot> {
+  var unwalked = plan.choices.map(choice => Unwalked {
+    aisle: choice.way.crossings(),
+    front: choice.gap.front,
+    back: choice.gap.back,
+  })
+
+  var trail: List<Spot> = [ladder.depot_spot()], finished = List<Spot>()
+  while trail.pop() is some(junction) {
+    if take_first_exit(ladder, edit unwalked, junction) is some(next) {
+      trail.extend([junction, next])
+    } else {
+      finished.push(junction)
+    }
+  }
+
+  finished.reverse()
+  finished
+}
+
+// The rule for ties: along the aisle, then left, then right. Returns the junction that's reached.
+fn take_first_exit(ladder: Ladder, edit unwalked: [Unwalked], junction: Spot) -> Spot? {
+  (at, columns) = (junction.column, ladder.columns[..])
+  if use_up(edit unwalked[at].aisle) {
+    return Spot { column: at, depth: columns[at].length - junction.depth }
+  }
+
+  if junction.depth == 0 {
+    if at > 0 and use_up(edit unwalked[at - 1].front) { return Spot { column: at - 1, depth: 0 } }
+    if use_up(edit unwalked[at].front) { return Spot { column: at + 1, depth: 0 } }
+    return none
+  }
+
+  // The back cross aisle runs straight past a column that has no aisle.
+  if columns[..at].find_last_where(column => column.length > 0) is some(left) {
+    if use_up(edit unwalked[left].back) { return ladder.back_end(left) }
+  }
+
+  if not use_up(edit unwalked[at].back) { return none }
+  ladder.back_end(if columns[at + 1].length > 0 { at + 1 } else { at + 2 })
+}
+
+fn use_up(edit times: Int) -> Bool {
+  if times == 0 { return false }
+  times -= 1
+  true
+}
