@@ -24,6 +24,9 @@ pub type Step = route.Step
 pub type Point = route.Point
 pub type Corridor = route.Corridor
 
+// Writes a length as a person would, as in 2.5 or 40.
+pub fn show(length: Length) -> Text { layout.show(length) }
+
 // Fails with a PickError if a pick isn't in the warehouse. README.md gives the rule for ties.
 pub fn shortest_route(layout: Layout, picks: [Pick]) -> Route fails PickError {
   // Nothing after this line sees the order that the picks came in.

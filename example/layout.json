@@ -1,0 +1,1 @@
+{"aisle_lengths": [20, 20, 20, 20], "spacing": 3, "depot": 1.5}

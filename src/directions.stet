@@ -1,0 +1,30 @@
+// Writes a route out for a person to follow.
+import unicode
+import ./pickpath/pickpath { Route, Step, show }
+
+// A line for each step, with its length, and then the route's length.
+pub fn describe(route: Route) -> Text {
+  var rows = List<List<Text>>()
+  for step in route.steps { rows.push([show(step.length), instruction(step)]) }
+  rows.push([show(route.length), "in total"])
+  unicode.format_table(rows, [:right, :left])
+}
+
+fn instruction(step: Step) -> Text {
+  walk = if step.from == step.to { "at the depot" } else { "along {corridor(step)} to {end(step)}" }
+  if step.picks.is_empty() { return walk }
+  "{walk}, pick {step.picks.map(pick => pick.item).join(", ")}"
+}
+
+fn corridor(step: Step) -> Text {
+  match step.along {
+    :front => "the front"
+    :back => "the back"
+    :aisle(number) => "aisle {number}"
+  }
+}
+
+fn end(step: Step) -> Text {
+  :in_aisle(aisle, depth) = step.to else return "the depot"
+  if step.along is :aisle(_) { "depth {show(depth)}" } else { "aisle {aisle}" }
+}

@@ -1,0 +1,102 @@
+// These tests run the real main on a simulated machine.
+import server/scenarios { CommandResult, run_command, write_file }
+
+const example_layout: [u8] = embed "../example/layout.json"
+const example_picks: [u8] = embed "../example/picks.csv"
+const two_aisles = `{"aisle_lengths": [10, 10], "spacing": 4, "depot": 0}`
+const header = "item,aisle,depth\n"
+
+// Runs the command on a layout in a file, with the picks on standard input.
+fn expect_run(layout: Str, picks: Str, expected: CommandResult) {
+  scenarios.run(main, autostart: false, () => {
+    write_file("layout", layout)
+    expect run_command(each("layout", "layout -"), input: picks) == expected
+  })
+}
+
+fn refusal(message: Str) -> CommandResult {
+  CommandResult { exit_code: 1, stderr: "pickpath: {message}\n" }
+}
+
+test "the example" with scenarios {
+  expected = [
+    " 1.5  along the front to aisle 1",
+    "  10  along aisle 1 to depth 10, pick bolts, nuts",
+    "  10  along aisle 1 to depth 20",
+    "   3  along the back to aisle 2",
+    "   2  along aisle 2 to depth 18, pick washers",
+    "   2  along aisle 2 to depth 20",
+    "   6  along the back to aisle 4",
+    " 7.5  along aisle 4 to depth 12.5, pick hinges",
+    "12.5  along aisle 4 to depth 0",
+    "   6  along the front to aisle 2",
+    "   1  along aisle 2 to depth 1, pick tape",
+    "   1  along aisle 2 to depth 0",
+    " 1.5  along the front to the depot",
+    "  64  in total\n",
+  ]
+
+  scenarios.run(main, autostart: false, () => {
+    write_file("layout", example_layout)
+    write_file("picks", example_picks)
+    expect run_command("layout picks") == CommandResult { stdout: expected.join("\n") }
+  })
+}
+
+test "each gap may have its own spacing, and the columns may be in any order" with scenarios {
+  expect_run(
+    `{"aisle_lengths": [9, 9, 9], "spacing": [1, 2.125], "depot": 0}`,
+    "depth, note, item, aisle\r\n0, top shelf, tape, 3\r\n",
+    CommandResult {
+      stdout: "3.125  along the front to aisle 3, pick tape\n"
+        + "3.125  along the front to the depot\n 6.25  in total\n",
+    },
+  )
+}
+
+test "a route may have no walking in it" with scenarios {
+  expect_run(two_aisles, header, CommandResult { stdout: "0  in total\n" })
+}
+
+test "an item's name can't add a line to the route" with scenarios {
+  stdout = "0  at the depot, pick a\u{fffd}b\n0  in total\n"
+  expect_run(two_aisles, "{header}\"a\nb\",1,0", CommandResult { stdout })
+}
+
+test "a bad layout is refused with the reason" with scenarios {
+  (lengths, spacing, message) = each(
+    ("[]", "1", "there has to be at least one aisle"),
+    ("[1, 0]", "1", "the length of aisle 2 has to be above 0"),
+    ("[1, 1]", "-1", "the spacing between aisles 1 and 2 has to be above 0"),
+    ("[1, 1]", "[1, 2]", "expected 1 spacing between the aisles, but found 2"),
+    ("[1, 1]", "true", `in "spacing": must be a number`),
+    ("[1.0001]", "1", `"aisle_lengths[0]": must have at most 3 digits after the point`),
+    ("[1e14, 1]", "1", "the distances add up to more than 100000000000000"),
+  )
+
+  layout = "\{\"aisle_lengths\": {lengths}, \"spacing\": {spacing}, \"depot\": 0}"
+  expect_run(layout, header, refusal("layout: {message}"))
+}
+
+test "a bad pick is refused with the reason" with scenarios {
+  (row, message) = each(
+    ("nuts,3,1", `"nuts" is in aisle 3, but the aisles go from 1 to 2`),
+    ("nuts,2,10.5", `"nuts" is at depth 10.5, but aisle 2 goes from 0 to 10`),
+    ("nuts,2,1.0001", "depth: must be a number with at most 3 decimal places, on line 2"),
+    ("nuts,2", "a row has a different number of cells than the header, on line 2"),
+    (" ,2,1", "item: can't be blank, on line 2"),
+  )
+
+  expect_run(two_aisles, header + row, refusal("picks: {message}"))
+}
+
+test "input that can't be read ends with 2" with scenarios {
+  scenarios.run(main, autostart: false, () => {
+    expect run_command("x")
+      == CommandResult { exit_code: 2, stderr: "pickpath: \"x\": no such file or folder\n" }
+
+    write_file("x", [u8(255)])
+    expect run_command("x") == CommandResult { exit_code: 2, stderr: "pickpath: x isn't UTF-8\n" }
+    expect run_command("").exit_code == 2
+  })
+}
