@@ -18,6 +18,18 @@ pub type Layout {
   pub readonly aisles: List<Aisle>,
   pub readonly depot: Length,  // its offset from aisle 1, which is negative if it's to the left
 }
+  claim @aisles.size > 0
+  claim every aisle in @aisles { aisle.length > 0 }
+  claim is_left_to_right(@aisles)
+
+pub spec fn is_left_to_right(aisles: [Aisle]) -> Bool {
+  every j in 0..aisles.size {
+    every i in 0..j {
+      aisles[i].front_offset < aisles[j].front_offset
+        and aisles[i].back_offset < aisles[j].back_offset
+    }
+  }
+}
 
 pub type LayoutError =
   | no_aisles
@@ -46,10 +58,21 @@ pub fn show(length: Length) -> Text { length.text().without_trailing_zeros() }
 // `spacings` has the distance from the center of each aisle to the center of the next.
 pub fn Layout.new(aisle_lengths: [Length], spacings: [Length], depot: Length) -> Layout
     fails LayoutError {
+  // Exactly the layouts that make sense are accepted, and they have the dimensions that were given.
+  claim succeeds == makes_sense(aisle_lengths, spacings, depot)
+  claim if succeeds {
+    result.depot == depot
+      and result.aisles.size == aisle_lengths.size
+      and has_dimensions(result.aisles, aisle_lengths, spacings)
+  }
+
   check_dimensions(aisle_lengths, spacings, depot)
 
   var aisles: List<Aisle> = [Aisle { length: aisle_lengths[0], front_offset: 0, back_offset: 0 }]
   for at, spacing in spacings {
+    invariant aisles.size == at + 1 and has_dimensions(aisles, aisle_lengths, spacings)
+    invariant is_left_to_right(aisles)
+
     left = aisles[at]
     length = aisle_lengths[at + 1]
     aisles.push(Aisle {
@@ -67,7 +90,38 @@ pub fn Layout.evenly_spaced(aisle_lengths: [Length], spacing: Length, depot: Len
   Layout.new(aisle_lengths, List.filled(max(aisle_lengths.size - 1, 0), spacing), depot)
 }
 
+spec fn makes_sense(aisle_lengths: [Length], spacings: [Length], depot: Length) -> Bool {
+  spacings.size == aisle_lengths.size - 1
+    and (every length in aisle_lengths { length > 0 })
+    and (every spacing in spacings { spacing > 0 })
+    and aisle_lengths.sum(length => length.units)
+        + spacings.sum(spacing => spacing.units)
+        + max(depot.units, -depot.units)
+      <= max_total_length.units
+}
+
+// `aisles` may be just the first few.
+spec fn has_dimensions(aisles: [Aisle], aisle_lengths: [Length], spacings: [Length]) -> Bool {
+  0 < aisles.size <= aisle_lengths.size
+    and aisles.size <= spacings.size + 1
+    and aisles[0].front_offset == 0
+    and (every at, aisle in aisles { aisle.length == aisle_lengths[at] })
+    and every at in 1..aisles.size { are_neighbors(aisles[at - 1], aisles[at], spacings[at - 1]) }
+}
+
+spec fn are_neighbors(left: Aisle, right: Aisle, spacing: Length) -> Bool {
+  back = right.back_offset.units - left.back_offset.units
+  right.front_offset.units - left.front_offset.units == spacing.units
+    and is_diagonal(back, spacing.units, right.length.units - left.length.units)
+}
+
+spec fn is_diagonal(long: Int, width: Int, height: Int) -> Bool {
+  long > 0 and (long - 1) * (long - 1) < width * width + height * height <= long * long
+}
+
 fn check_dimensions(aisle_lengths: [Length], spacings: [Length], depot: Length) {
+  claim succeeds == makes_sense(aisle_lengths, spacings, depot)
+
   if aisle_lengths.is_empty() { fail LayoutError.no_aisles }
   if spacings.size != aisle_lengths.size - 1 {
     fail LayoutError.wrong_spacing_count(aisle_lengths.size - 1, spacings.size)
@@ -90,10 +144,14 @@ fn check_dimensions(aisle_lengths: [Length], spacings: [Length], depot: Length) 
 // The long side of a right triangle, rounded up so that no walk is reported shorter than it is.
 fn diagonal(width: Length, height: Length) -> Length {
   require 0 < width <= max_total_length, 0 <= height <= max_total_length
+  claim is_diagonal(result.units, width.units, height.units)
 
   target = square(width.units) + square(height.units)
   var too_short = width.units - 1, long_enough = width.units + height.units
   while too_short + 1 < long_enough {
+    invariant 0 <= too_short < long_enough
+    invariant too_short * too_short < target <= long_enough * long_enough
+
     middle = (too_short + long_enough) / 2
     if square(middle) < target { too_short = middle } else { long_enough = middle }
   }

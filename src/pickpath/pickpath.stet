@@ -10,6 +10,7 @@ import ./ladder { Ladder }
 import ./layout
 import ./picks { check_picks }
 import ./route
+import ./rules
 import ./sweep
 import ./tour
 
@@ -29,8 +30,30 @@ pub fn show(length: Length) -> Text { layout.show(length) }
 
 // Fails with a PickError if a pick isn't in the warehouse. README.md gives the rule for ties.
 pub fn shortest_route(layout: Layout, picks: [Pick]) -> Route fails PickError {
+  // It refuses a list exactly when one of the picks isn't in the warehouse.
+  claim succeeds == every pick in picks { rules.is_in_warehouse(layout, pick.aisle, pick.depth) }
+
+  // The route is a round trip that keeps to the corridors and collects each pick, at its place.
+  // - This holds because it's checked on every call.
+  claim if succeeds { rules.is_route(layout, picks, result.steps) }
+
+  // The steps add up to the length.
+  claim if succeeds { result.length.units == rules.distance(result.steps) }
+
   // Nothing after this line sees the order that the picks came in.
-  sorted_picks = picks.sorted()
+  route_for_sorted(layout, picks.sorted())
+}
+
+// The same picks in another order give the same route.
+pub proof fn order_is_ignored(layout: Layout, picks: [Pick], reordered: [Pick]) {
+  require is_permutation(picks, reordered)
+  claim if shortest_route(layout, picks) returns route
+      and shortest_route(layout, reordered) returns other {
+    route == other
+  }
+}
+
+fn route_for_sorted(layout: Layout, sorted_picks: [Pick]) -> Route {
   check_picks(layout, sorted_picks)
 
   ladder = Ladder.new(layout, sorted_picks)

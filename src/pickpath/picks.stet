@@ -1,5 +1,6 @@
 // The items to collect, and where they are.
 import ./layout { Layout, Length, show }
+import ./rules { is_in_warehouse }
 
 // `depth` is the distance from the front cross aisle, from 0 to the aisle's length.
 pub data Pick { aisle: Int, depth: Length, item: Text }
@@ -23,6 +24,8 @@ pub PickError is Shown {
 
 // Fails for the first pick that isn't in the warehouse.
 pub fn check_picks(layout: Layout, picks: [Pick]) {
+  claim succeeds == every pick in picks { is_in_warehouse(layout, pick.aisle, pick.depth) }
+
   for pick in picks {
     if not (1 <= pick.aisle <= layout.aisles.size) {
       fail PickError.no_such_aisle(pick, layout.aisles.size)

@@ -1,6 +1,7 @@
 // A route, as the straight steps that a picker takes.
 import ./layout { Aisle, Layout, Length }
 import ./picks { Pick }
+import ./rules
 
 pub type Point = depot | in_aisle(aisle: Int, depth: Length)
 pub type Corridor = front | back | aisle(Int)
@@ -16,8 +17,15 @@ internal data Stop { point: Point, picks: List<Pick> }
 // Joins up the stops, starting from the depot. Returns none unless that's a round trip which keeps
 // to the corridors and collects exactly these picks, so whatever chose the stops isn't trusted.
 internal fn Route.through(layout: Layout, stops: [Stop], picks: [Pick]) -> Route? {
+  claim if result is some(route) {
+    rules.is_route(layout, picks, route.steps) and route.length.units == rules.distance(route.steps)
+  }
+
   var steps = List<Step>(), length: Length = 0, from = Point.depot
   for stop in stops {
+    invariant rules.is_walk(layout, steps) and from == rules.end_of(steps)
+    invariant length.units == rules.distance(steps)
+
     step = try step_to(layout, from, stop)
     length += step.length
     steps.push(step)
@@ -30,6 +38,13 @@ internal fn Route.through(layout: Layout, stops: [Stop], picks: [Pick]) -> Route
 }
 
 fn step_to(layout: Layout, from: Point, stop: Stop) -> Step? {
+  claim if result is some(step) {
+    step.from == from
+      and step.to == stop.point
+      and rules.keeps_to_corridor(layout, step)
+      and rules.reaches_its_picks(layout, step)
+  }
+
   start = try locate(layout, from)
   end = try locate(layout, stop.point)
   for pick in stop.picks {
