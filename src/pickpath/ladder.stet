@@ -58,8 +58,14 @@ pub fn Column.has_stop_at_back(self) -> Bool { @length > 0 and @depths.last() ==
 
 // The depths that divide the column into stretches: its two ends, and each stop between them.
 pub fn Column.marks(self) -> List<Int> {
+  claim result.size >= 2 and result[0] == 0 and result[result.size - 1] == @length
+  claim every at in 1..result.size - 1 { 0 < result[at] < @length and @depths.has(result[at]) }
+
   var marks: List<Int> = [0]
   for depth in @depths {
+    invariant marks.size >= 1 and marks[0] == 0
+    invariant every at in 1..marks.size { 0 < marks[at] < @length and @depths.has(marks[at]) }
+
     if marks[marks.size - 1] < depth < @length { marks.push(depth) }
   }
 
@@ -73,13 +79,42 @@ pub fn Column.marks(self) -> List<Int> {
 // Their order is the rule for ties: of any two, the earlier one is first to walk a stretch fewer
 // times, counting from the front.
 pub fn Column.ways(self) -> List<Way> {
+  claim if @length >= 0 { offers_every_way(self, result) }
+
   if @length == 0 { return [:dips(0, 0)] }
 
   marks = @marks()
   var ways: List<Way> = [:dips(0, @length - marks[1]), :through_once]
-  for at in 2..marks.size { ways.push(:dips(marks[at - 1], @length - marks[at])) }
+  prove every depth in 0..marks[1] { is_dip_around(self, ways[0], depth) }
+  for at in 2..marks.size {
+    invariant ways.has(:through_once)
+    invariant every depth in 0..marks[at - 1] { can_leave_out(self, ways, depth) }
+
+    ways.push(:dips(marks[at - 1], @length - marks[at]))
+    prove every depth in marks[at - 1]..marks[at] {
+      is_dip_around(self, ways[ways.size - 1], depth)
+    }
+  }
+
   ways.push(:through_twice)
   ways
+}
+
+pub spec fn offers_every_way(column: Column, ways: [Way]) -> Bool {
+  (column.length == 0 or (ways.has(:through_once) and ways.has(:through_twice)))
+    and every depth in 0..max(column.length, 1) { can_leave_out(column, ways, depth) }
+}
+
+spec fn can_leave_out(column: Column, ways: [Way], depth: Int) -> Bool {
+  any way in ways { is_dip_around(column, way, depth) }
+}
+
+// It doesn't go from `depth` to `depth + 1`, and it only goes in as far as a stop.
+pub spec fn is_dip_around(column: Column, way: Way, depth: Int) -> Bool {
+  :dips(from_front, from_back) = way else return false
+  turn = column.length - from_back
+  (from_front == 0 or (0 < from_front <= depth and column.depths.has(from_front)))
+    and (from_back == 0 or (depth < turn < column.length and column.depths.has(turn)))
 }
 
 // How many times it goes from one cross aisle to the other.

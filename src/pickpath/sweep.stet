@@ -4,8 +4,13 @@
 // Some stretches make a round trip if they're connected, and an even number of them meet at each
 // junction. To tell that for one column, it's enough to know how the gap on each side of it is
 // crossed. There are only six cases of that, so one sweep over the columns finds the best choice.
-import arrays
-import ./ladder { Column, Ladder, Way }
+part proofs/lower_bound
+
+import ./ladder { Ladder, Spot, Way, is_dip_around, offers_every_way }
+import ./proofs/trips {
+  Leg, across, backs, first_unpassed, fronts, is_trip, length_of, passes, walked_from,
+  walked_within,
+}
 
 // How many times a route walks each cross aisle between two neighboring columns, and whether those
 // two cross aisles are joined by the part of the route that's further left.
@@ -33,6 +38,11 @@ data Best { choice: Choice, distance: Int }
 type Row = [Best?; 6]
 
 pub fn shortest_plan(ladder: Ladder) -> Plan {
+  // No round trip that comes to every stop is shorter.
+  claim every legs: List<Leg> {
+    if is_trip(ladder, legs) { result.length <= walked_from(ladder, legs, 0) }
+  }
+
   rows = best_rows(ladder)
   whole = rows[0][Int(Gap.unused)] else panic("some round trip reaches every stop")
 
@@ -49,39 +59,60 @@ pub fn shortest_plan(ladder: Ladder) -> Plan {
 // This goes from right to left so that the plan can be read from left to right, which lets the
 // leftmost choice settle a tie.
 fn best_rows(ladder: Ladder) -> List<Row> {
-  var rows: List<Row> = List.filled(ladder.columns.size, [none; 6])
+  claim result.size == ladder.columns.size
+  claim if result.size > 0 { is_lower_bound(ladder, 0, result[0]) }
+
+  var rows: List<Row> = List.filled(ladder.columns.size, [none; 6]), row: Row = [none; 6]
   for at in reverse 0..ladder.columns.size {
-    ways = ladder.columns[at].ways()
-    rests = arrays.map(Gap.all, gap => distance_from_gap(ladder, rows, at, gap))
-    rows[at] = arrays.map(Gap.all, left => best_choice(ladder, at, left, ways, rests))
+    invariant rows.size == ladder.columns.size
+    invariant at == rows.size or (rows[at] == row and is_lower_bound(ladder, at, row))
+
+    row = best_row(ladder, at, row)
+    rows[at] = row
   }
 
   rows
 }
 
-// The least that's walked to the right of column `at`, if the gap there is crossed like this.
-fn distance_from_gap(ladder: Ladder, rows: [Row], at: Size, gap: Gap) -> Int? {
-  if at == ladder.columns.size - 1 {
-    return if gap is :unused { 0 } else { none }
+// `next` is the row of the column to the right, if there is one.
+fn best_row(ladder: Ladder, at: Size, next: Row) -> Row {
+  require at < ladder.columns.size
+  proved require at + 1 == ladder.columns.size or is_lower_bound(ladder, at + 1, next)
+  claim is_lower_bound(ladder, at, result)
+
+  ways = ladder.columns[at].ways()
+  var row: Row = [none; 6]
+  for done, left in Gap.all {
+    invariant every gap: Gap {
+      if Int(gap) < done { beats_all(row[Int(gap)], ladder, at, gap, ways, next) }
+    }
+
+    row[Int(left)] = best_choice(ladder, at, left, ways, next)
   }
 
-  (column, next) = (ladder.columns[at], ladder.columns[at + 1])
-  best = try rows[at + 1][Int(gap)]
-  gap.front * (next.front_offset - column.front_offset)
-    + gap.back * (next.back_offset - column.back_offset)
-    + best.distance
+  proof bound_extends(ladder, at, ways, row, next)
+  row
 }
 
-// `rests` has the `distance_from_gap` of each Gap.
-fn best_choice(ladder: Ladder, at: Size, left: Gap, ways: [Way], rests: [Int?; 6]) -> Best? {
+fn best_choice(ladder: Ladder, at: Size, left: Gap, ways: [Way], next: Row) -> Best? {
+  require at < ladder.columns.size
+  claim beats_all(result, ladder, at, left, ways, next)
+
   var best: Best? = none
-  for way in ways {
-    for right in Gap.all {
-      rest = rests[Int(right)] else continue
+  for tried, way in ways {
+    invariant beats_all(best, ladder, at, left, ways[..tried], next)
+
+    for done, right in Gap.all {
+      invariant beats_all(best, ladder, at, left, ways[..tried], next)
+      invariant every gap: Gap {
+        if Int(gap) < done { beats(best, ladder, at, left, way, gap, next) }
+      }
+
       if not can_be_walked(ladder, at, left, way, right) { continue }
+      rest = distance_from_gap(ladder, at, right, next) else continue
+      distance = way.distance(ladder.columns[at].length) + rest
 
       // Of two that tie, the earlier one stays.
-      distance = way.distance(ladder.columns[at].length) + rest
       if best is some(earlier) and earlier.distance <= distance { continue }
       best = Best { choice: Choice { way, gap: right }, distance }
     }
@@ -90,8 +121,23 @@ fn best_choice(ladder: Ladder, at: Size, left: Gap, ways: [Way], rests: [Int?; 6
   best
 }
 
+// The least that's walked to the right of column `at`, if the gap there is crossed like this.
+fn distance_from_gap(ladder: Ladder, at: Size, gap: Gap, next: Row) -> Int? {
+  if at == ladder.columns.size - 1 {
+    return if gap is :unused { 0 } else { none }
+  }
+
+  (left, right) = (ladder.columns[at], ladder.columns[at + 1])
+  best = try next[Int(gap)]
+  gap.front * (right.front_offset - left.front_offset)
+    + gap.back * (right.back_offset - left.back_offset)
+    + best.distance
+}
+
 // Whether one round trip from the depot can use a column and the gaps beside it like this.
 fn can_be_walked(ladder: Ladder, at: Size, left: Gap, way: Way, right: Gap) -> Bool {
+  require at < ladder.columns.size
+
   column = ladder.columns[at]
 
   // The picker leaves each junction as often as they come to it.
