@@ -2,6 +2,7 @@
 // here are whole numbers of a Length's smallest unit.
 import ./layout { Layout }
 import ./picks { Pick }
+import ./proofs/routes { has_only_picks, is_column_of, is_ladder_of }
 
 // An aisle, or the place of a depot that isn't in front of an aisle.
 pub data Column {
@@ -21,6 +22,26 @@ pub type Way = dips(from_front: Int, from_back: Int) | through_once | through_tw
 
 // The picks have to be in the warehouse, and sorted.
 pub fn Ladder.new(layout: Layout, picks: [Pick]) -> Ladder {
+  claim is_ladder_of(layout, picks, result)
+
+  var columns = aisle_columns(layout, picks)
+  front_offset = layout.depot.units
+  depot = columns.find_where(column => column.front_offset >= front_offset) else columns.size
+  if depot == columns.size or columns[depot].front_offset != front_offset {
+    // Nothing turns at the back of this column, so it can share a neighbor's offset there.
+    back_offset = columns[min(depot, columns.size - 1)].back_offset
+    columns.insert(depot, Column { aisle: none, length: 0, front_offset, back_offset, depths: [] })
+  }
+
+  columns[depot].depths.insert(0, 0)
+  Ladder { columns, depot }
+}
+
+fn aisle_columns(layout: Layout, picks: [Pick]) -> List<Column> {
+  claim result.size == layout.aisles.size
+  claim every at, column in result { is_column_of(layout.aisles[at], column) }
+  claim every at, column in result { has_only_picks(picks, at + 1, column.depths) }
+
   var columns = List<Column>()
   for at, aisle in layout.aisles {
     columns.push(Column {
@@ -33,17 +54,7 @@ pub fn Ladder.new(layout: Layout, picks: [Pick]) -> Ladder {
   }
 
   for pick in picks { columns[pick.aisle - 1].depths.push(pick.depth.units) }
-
-  front_offset = layout.depot.units
-  depot = columns.find_where(column => column.front_offset >= front_offset) else columns.size
-  if depot == columns.size or columns[depot].front_offset != front_offset {
-    // Nothing turns at the back of this column, so it can share a neighbor's offset there.
-    back_offset = columns[min(depot, columns.size - 1)].back_offset
-    columns.insert(depot, Column { aisle: none, length: 0, front_offset, back_offset, depths: [] })
-  }
-
-  columns[depot].depths.insert(0, 0)
-  Ladder { columns, depot }
+  columns
 }
 
 pub fn Ladder.depot_spot(self) -> Spot { Spot { column: @depot, depth: 0 } }

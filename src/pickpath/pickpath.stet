@@ -9,6 +9,7 @@ pub module
 import ./ladder { Ladder }
 import ./layout
 import ./picks { check_picks }
+import ./proofs/routes
 import ./route
 import ./rules
 import ./sweep
@@ -40,6 +41,9 @@ pub fn shortest_route(layout: Layout, picks: [Pick]) -> Route fails PickError {
   // The steps add up to the length.
   claim if succeeds { result.length.units == rules.distance(result.steps) }
 
+  // No route is shorter.
+  claim if succeeds { rules.no_route_is_shorter(layout, picks, result.length) }
+
   // Nothing after this line sees the order that the picks came in.
   route_for_sorted(layout, picks.sorted())
 }
@@ -54,6 +58,10 @@ pub proof fn order_is_ignored(layout: Layout, picks: [Pick], reordered: [Pick]) 
 }
 
 fn route_for_sorted(layout: Layout, sorted_picks: [Pick]) -> Route {
+  claim if succeeds {
+    rules.no_route_is_shorter(layout, sorted_picks, result.length)
+  }
+
   check_picks(layout, sorted_picks)
 
   ladder = Ladder.new(layout, sorted_picks)
@@ -61,5 +69,7 @@ fn route_for_sorted(layout: Layout, sorted_picks: [Pick]) -> Route {
   stops = tour.stops_in_order(ladder, plan, sorted_picks)
   route = Route.through(layout, stops, sorted_picks) else panic("a plan's stops make a route")
   if route.length.units != plan.length { panic("a route is as long as its plan") }
+
+  proof routes.bound_carries_over(layout, sorted_picks, ladder, route.length)
   route
 }

@@ -10,6 +10,13 @@ pub spec fn is_route(layout: Layout, picks: [Pick], steps: [Step]) -> Bool {
     and is_permutation(steps.flat_map(step => step.picks), picks)
 }
 
+// This covers every list of steps, including those that no solver would think of.
+pub spec fn no_route_is_shorter(layout: Layout, picks: [Pick], length: Length) -> Bool {
+  every steps: List<Step> {
+    if is_route(layout, picks, steps) { distance(steps) >= length.units }
+  }
+}
+
 // In thousandths.
 pub spec fn distance(steps: [Step]) -> Int { steps.sum(step => step.length.units) }
 

@@ -1,0 +1,145 @@
+// Any route in the warehouse is a trip of the same length on its ladder. So what the sweep proves
+// of trips holds for routes.
+import ../ladder { Column, Ladder, Spot }
+import ../layout { Aisle, Layout, Length }
+import ../picks { Pick }
+import ../route { Point, Step }
+import ../rules { depth_of, is_point, is_route, keeps_to_corridor, offset_of }
+import ./trips { Leg, is_leg, is_trip, part_from, visits, walked_from }
+
+pub spec fn is_ladder_of(layout: Layout, picks: [Pick], ladder: Ladder) -> Bool {
+  has_shape_of(layout, ladder) and every at, column in ladder.columns {
+    every depth in column.depths {
+      (at == ladder.depot and depth == 0) or any pick in picks {
+        column_at(layout, ladder, pick.aisle - 1) == at and pick.depth.units == depth
+      }
+    }
+  }
+}
+
+spec fn has_shape_of(layout: Layout, ladder: Ladder) -> Bool {
+  columns = ladder.columns
+  trips.is_in_order(ladder)
+    and layout.aisles.size <= columns.size <= layout.aisles.size + 1
+    and columns[ladder.depot].front_offset == layout.depot.units
+    and (every at, aisle in layout.aisles {
+      is_column_of(aisle, columns[column_at(layout, ladder, at)])
+    })
+    and every j in 0..columns.size {
+      every i in 0..j { columns[i].front_offset < columns[j].front_offset }
+    }
+}
+
+pub spec fn is_column_of(aisle: Aisle, column: Column) -> Bool {
+  column.length == aisle.length.units
+    and column.front_offset == aisle.front_offset.units
+    and column.back_offset == aisle.back_offset.units
+}
+
+pub spec fn has_only_picks(picks: [Pick], aisle: Int, depths: [Int]) -> Bool {
+  every depth in depths {
+    any pick in picks { pick.aisle == aisle and pick.depth.units == depth }
+  }
+}
+
+// The column of `layout.aisles[at]`. It's one further on if the depot's own column comes first.
+spec fn column_at(layout: Layout, ladder: Ladder, at: Int) -> Int {
+  if ladder.columns.size > layout.aisles.size and at >= ladder.depot { at + 1 } else { at }
+}
+
+spec fn spot_of(layout: Layout, ladder: Ladder, point: Point) -> Spot {
+  if point is :in_aisle(aisle, depth) and 1 <= aisle <= layout.aisles.size {
+    Spot { column: column_at(layout, ladder, aisle - 1), depth: depth.units }
+  } else {
+    ladder.depot_spot()
+  }
+}
+
+spec fn leg_of(layout: Layout, ladder: Ladder, step: Step) -> Leg {
+  Leg { from: spot_of(layout, ladder, step.from), to: spot_of(layout, ladder, step.to) }
+}
+
+spec fn legs_of(layout: Layout, ladder: Ladder, steps: [Step]) -> [Leg] {
+  steps.map(step => leg_of(layout, ladder, step))
+}
+
+pub proof fn bound_carries_over(layout: Layout, picks: [Pick], ladder: Ladder, length: Length) {
+  require is_ladder_of(layout, picks, ladder)
+  require every legs: List<Leg> {
+    if is_trip(ladder, legs) { length.units <= walked_from(ladder, legs, 0) }
+  }
+
+  claim rules.no_route_is_shorter(layout, picks, length)
+
+  prove every steps: List<Step> {
+    if is_route(layout, picks, steps) { rules.distance(steps) >= length.units }
+  } by {
+    route_is_trip(layout, picks, ladder, steps)
+    lengths_agree(layout, ladder, steps)
+  }
+}
+
+proof fn route_is_trip(layout: Layout, picks: [Pick], ladder: Ladder, steps: [Step]) {
+  spec legs = legs_of(layout, ladder, steps)
+
+  require is_ladder_of(layout, picks, ladder), is_route(layout, picks, steps)
+
+  claim is_trip(ladder, legs)
+
+  prove every step in steps { is_leg(ladder, leg_of(layout, ladder, step)) } by {
+    step_is_leg(layout, ladder, step)
+  }
+
+  prove every pick in picks {
+    visits(ladder, legs, column_at(layout, ladder, pick.aisle - 1), pick.depth.units)
+  } by {
+    pick_is_visited(layout, picks, ladder, steps, pick)
+  }
+}
+
+proof fn pick_is_visited(layout: Layout, picks: [Pick], ladder: Ladder, steps: [Step], pick: Pick) {
+  spec (legs, column) = (legs_of(layout, ladder, steps), column_at(layout, ladder, pick.aisle - 1))
+
+  require has_shape_of(layout, ladder), is_route(layout, picks, steps), picks.has(pick)
+
+  claim visits(ladder, legs, column, pick.depth.units)
+
+  prove steps.flat_map(step => step.picks).has(pick)
+  prove any step in steps { step.picks.has(pick) }
+  if steps.find_where(step => step.picks.has(pick)) is some(at) {
+    point_is_spot(layout, ladder, steps[at].to)
+    point_is_spot(layout, ladder, :in_aisle(pick.aisle, pick.depth))
+    prove legs[at].to.column == column and legs[at].to.depth == pick.depth.units
+  }
+}
+
+proof fn lengths_agree(layout: Layout, ladder: Ladder, steps: [Step]) {
+  require has_shape_of(layout, ladder), every step in steps { keeps_to_corridor(layout, step) }
+  claim walked_from(ladder, legs_of(layout, ladder, steps), 0) == rules.distance(steps)
+
+  prove every step in steps {
+    part_from(ladder, leg_of(layout, ladder, step), 0) == step.length.units
+  } by {
+    step_is_leg(layout, ladder, step)
+  }
+}
+
+proof fn step_is_leg(layout: Layout, ladder: Ladder, step: Step) {
+  spec leg = leg_of(layout, ladder, step)
+
+  require has_shape_of(layout, ladder), keeps_to_corridor(layout, step)
+
+  claim is_leg(ladder, leg), part_from(ladder, leg, 0) == step.length.units
+
+  point_is_spot(layout, ladder, step.from)
+  point_is_spot(layout, ladder, step.to)
+}
+
+proof fn point_is_spot(layout: Layout, ladder: Ladder, point: Point) {
+  spec spot = spot_of(layout, ladder, point)
+
+  require has_shape_of(layout, ladder), is_point(layout, point)
+
+  claim trips.is_spot(ladder, spot), spot.depth == depth_of(point)
+  claim trips.front_offset(ladder, spot.column) == offset_of(layout, point)
+}
