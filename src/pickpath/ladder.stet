@@ -74,9 +74,6 @@ pub fn Column.marks(self) -> List<Int> {
 
   var marks: List<Int> = [0]
   for depth in @depths {
-    invariant marks.size >= 1 and marks[0] == 0
-    invariant every at in 1..marks.size { 0 < marks[at] < @length and @depths.has(marks[at]) }
-
     if marks[marks.size - 1] < depth < @length { marks.push(depth) }
   }
 
@@ -96,15 +93,10 @@ pub fn Column.ways(self) -> List<Way> {
 
   marks = @marks()
   var ways: List<Way> = [:dips(0, @length - marks[1]), :through_once]
-  prove every depth in 0..marks[1] { is_dip_around(self, ways[0], depth) }
   for at in 2..marks.size {
-    invariant ways.has(:through_once)
     invariant every depth in 0..marks[at - 1] { can_leave_out(self, ways, depth) }
 
     ways.push(:dips(marks[at - 1], @length - marks[at]))
-    prove every depth in marks[at - 1]..marks[at] {
-      is_dip_around(self, ways[ways.size - 1], depth)
-    }
   }
 
   ways.push(:through_twice)

@@ -71,7 +71,6 @@ pub fn Layout.new(aisle_lengths: [Length], spacings: [Length], depot: Length) ->
   var aisles: List<Aisle> = [Aisle { length: aisle_lengths[0], front_offset: 0, back_offset: 0 }]
   for at, spacing in spacings {
     invariant aisles.size == at + 1 and has_dimensions(aisles, aisle_lengths, spacings)
-    invariant is_left_to_right(aisles)
 
     left = aisles[at]
     length = aisle_lengths[at + 1]

@@ -24,7 +24,6 @@ internal fn Route.through(layout: Layout, stops: [Stop], picks: [Pick]) -> Route
   var steps = List<Step>(), length: Length = 0, from = Point.depot
   for stop in stops {
     invariant rules.is_walk(layout, steps) and from == rules.end_of(steps)
-    invariant length.units == rules.distance(steps)
 
     step = try step_to(layout, from, stop)
     length += step.length

@@ -64,8 +64,8 @@ fn best_rows(ladder: Ladder) -> List<Row> {
 
   var rows: List<Row> = List.filled(ladder.columns.size, [none; 6]), row: Row = [none; 6]
   for at in reverse 0..ladder.columns.size {
-    invariant rows.size == ladder.columns.size
-    invariant at == rows.size or (rows[at] == row and is_lower_bound(ladder, at, row))
+    // No trip does better, from this column on, than the latest row says.
+    invariant at == ladder.columns.size or is_lower_bound(ladder, at, row)
 
     row = best_row(ladder, at, row)
     rows[at] = row
@@ -82,13 +82,7 @@ fn best_row(ladder: Ladder, at: Size, next: Row) -> Row {
 
   ways = ladder.columns[at].ways()
   var row: Row = [none; 6]
-  for done, left in Gap.all {
-    invariant every gap: Gap {
-      if Int(gap) < done { beats_all(row[Int(gap)], ladder, at, gap, ways, next) }
-    }
-
-    row[Int(left)] = best_choice(ladder, at, left, ways, next)
-  }
+  for left in Gap.all { row[Int(left)] = best_choice(ladder, at, left, ways, next) }
 
   proof bound_extends(ladder, at, ways, row, next)
   row
@@ -103,7 +97,6 @@ fn best_choice(ladder: Ladder, at: Size, left: Gap, ways: [Way], next: Row) -> B
     invariant beats_all(best, ladder, at, left, ways[..tried], next)
 
     for done, right in Gap.all {
-      invariant beats_all(best, ladder, at, left, ways[..tried], next)
       invariant every gap: Gap {
         if Int(gap) < done { beats(best, ladder, at, left, way, gap, next) }
       }

@@ -88,6 +88,7 @@ spec fn gap_after(ladder: Ladder, legs: [Leg], at: Int) -> Gap {
   if joins(ladder, legs, at) { :both_twice_joined } else { :both_twice_apart }
 }
 
+// The Way that the trip's walking in a column comes down to.
 spec fn comes_down_to(ladder: Ladder, legs: [Leg], at: Size, way: Way) -> Bool {
   if at >= ladder.columns.size { return false }
   if not goes_through(ladder, legs, at) {
@@ -97,6 +98,7 @@ spec fn comes_down_to(ladder: Ladder, legs: [Leg], at: Size, way: Way) -> Bool {
   if passes(legs, at, 0) % 2 == 1 { way is :through_once } else { way is :through_twice }
 }
 
+// The step of the sweep: a bound for the next column gives one for this column.
 proof fn bound_extends(ladder: Ladder, at: Size, ways: [Way], row: Row, next: Row) {
   require at < ladder.columns.size
   require if ladder.columns[at].length >= 0 { offers_every_way(ladder.columns[at], ways) }
@@ -148,6 +150,8 @@ proof fn gap_is_no_longer(ladder: Ladder, legs: [Leg], at: Size) {
 
   trips.gap_is_even(ladder, legs, at)
   spec (front, back) = (trips.front_offset(ladder, at), trips.back_offset(ladder, at))
+
+  // Each cross aisle is counted no more often than it's walked.
   fewer_times(gap.front, fronts(legs, at), trips.front_offset(ladder, at + 1) - front)
   fewer_times(gap.back, backs(legs, at), trips.back_offset(ladder, at + 1) - back)
 }
@@ -164,7 +168,7 @@ proof fn way_is_no_longer(ladder: Ladder, legs: [Leg], at: Size, way: Way) {
 
   claim way_distance(way, length) <= walked_within(legs, at, length)
 
-  prove walked_within(legs, at, 0) == 0
+  // Every depth is passed an odd number of times, or else every depth an even number.
   prove every depth in 0..length {
     (fronts(legs, at - 1) + passes(legs, at, depth) + fronts(legs, at)) % 2 == 0
   } by {
@@ -225,9 +229,7 @@ proof fn odd_gap_is_joined(ladder: Ladder, legs: [Leg], at: Int) {
   decreases at + 1
   claim if fronts(legs, at) % 2 == 1 { joins(ladder, legs, at) }
 
-  if at < 0 {
-    prove fronts(legs, at) == 0
-  } else if not goes_through(ladder, legs, at) {
+  if at >= 0 and not goes_through(ladder, legs, at) {
     odd_gap_is_joined(ladder, legs, at - 1)
     trips.gap_is_even(ladder, legs, at - 1)
     trips.junction_is_even(ladder, legs, at, split(ladder, legs, at))
@@ -235,6 +237,7 @@ proof fn odd_gap_is_joined(ladder: Ladder, legs: [Leg], at: Int) {
   }
 }
 
+// A gap that's never crossed cuts off all that's on its far side from the depot.
 proof fn beyond_an_unused_gap(ladder: Ladder, legs: [Leg], at: Size) {
   spec gap = if at < ladder.depot { Int(at) } else { at - 1 }
 
@@ -248,7 +251,6 @@ proof fn beyond_an_unused_gap(ladder: Ladder, legs: [Leg], at: Size) {
   claim passes(legs, at, 0) == 0, ladder.columns[at].depths.size == 0
 
   trips.stays_on_one_side(ladder, legs, spot => spot.column <= gap)
-  prove every depth in ladder.columns[at].depths { not trips.visits(ladder, legs, at, depth) }
 }
 
 // If a column's ends aren't joined, what's walked up to there falls into two parts. This says
@@ -264,6 +266,7 @@ spec fn is_with_front(ladder: Ladder, legs: [Leg], at: Int, spot: Spot) -> Bool 
     and (backs(legs, at - 1) == 0 or is_with_front(ladder, legs, at - 1, spot))
 }
 
+// No leg goes from one part to the other, and the front part is the one that leaves by the front.
 proof fn parts_stay_apart(ladder: Ladder, legs: [Leg], at: Int, leg: Leg) {
   spec (from, to) =
     (is_with_front(ladder, legs, at, leg.from), is_with_front(ladder, legs, at, leg.to))
@@ -272,14 +275,6 @@ proof fn parts_stay_apart(ladder: Ladder, legs: [Leg], at: Int, leg: Leg) {
   decreases at + 1
 
   claim if trips.crosses_gap(leg, at) { (from or to) == (leg.from.depth == 0) } else { from == to }
-
-  prove if trips.crosses_gap(leg, at - 1) {
-    if leg.from.depth == 0 { fronts(legs, at - 1) > 0 } else { backs(legs, at - 1) > 0 }
-  }
-
-  prove if trips.passes_depth(leg, at, split(ladder, legs, at)) {
-    passes(legs, at, split(ladder, legs, at)) > 0
-  }
 
   if at > 0 and fronts(legs, at - 1) > 0 and backs(legs, at - 1) > 0 {
     parts_stay_apart(ladder, legs, at - 1, leg)

@@ -86,9 +86,7 @@ proof fn route_is_trip(layout: Layout, picks: [Pick], ladder: Ladder, steps: [St
 
   claim is_trip(ladder, legs)
 
-  prove every step in steps { is_leg(ladder, leg_of(layout, ladder, step)) } by {
-    step_is_leg(layout, ladder, step)
-  }
+  prove every step in steps { is_leg(ladder, leg_of(layout, ladder, step)) }
 
   prove every pick in picks {
     visits(ladder, legs, column_at(layout, ladder, pick.aisle - 1), pick.depth.units)
@@ -104,12 +102,8 @@ proof fn pick_is_visited(layout: Layout, picks: [Pick], ladder: Ladder, steps: [
 
   claim visits(ladder, legs, column, pick.depth.units)
 
-  prove steps.flat_map(step => step.picks).has(pick)
-  prove any step in steps { step.picks.has(pick) }
   if steps.find_where(step => step.picks.has(pick)) is some(at) {
     point_is_spot(layout, ladder, steps[at].to)
-    point_is_spot(layout, ladder, :in_aisle(pick.aisle, pick.depth))
-    prove legs[at].to.column == column and legs[at].to.depth == pick.depth.units
   }
 }
 
@@ -119,20 +113,7 @@ proof fn lengths_agree(layout: Layout, ladder: Ladder, steps: [Step]) {
 
   prove every step in steps {
     part_from(ladder, leg_of(layout, ladder, step), 0) == step.length.units
-  } by {
-    step_is_leg(layout, ladder, step)
   }
-}
-
-proof fn step_is_leg(layout: Layout, ladder: Ladder, step: Step) {
-  spec leg = leg_of(layout, ladder, step)
-
-  require has_shape_of(layout, ladder), keeps_to_corridor(layout, step)
-
-  claim is_leg(ladder, leg), part_from(ladder, leg, 0) == step.length.units
-
-  point_is_spot(layout, ladder, step.from)
-  point_is_spot(layout, ladder, step.to)
 }
 
 proof fn point_is_spot(layout: Layout, ladder: Ladder, point: Point) {

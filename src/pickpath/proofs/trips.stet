@@ -127,10 +127,6 @@ pub proof fn stays_on_one_side(ladder: Ladder, legs: [Leg], side: fn(Spot) -> Bo
   claim every leg in legs {
     side(leg.from) == side(ladder.depot_spot()) and side(leg.to) == side(ladder.depot_spot())
   }
-
-  prove every done in 0..=legs.size {
-    side(position(ladder, legs, done)) == side(ladder.depot_spot())
-  }
 }
 
 // A stop that's inside a column is reached from one side of it or the other.
