@@ -87,3 +87,12 @@ test "the order of the list makes no difference" (seed: u64) {
   expect shortest_route(problem.layout(), shuffled)
     == shortest_route(problem.layout(), problem.picks)
 }
+
+// The proofs are about the routes that are returned. This checks that one always is.
+test "hundreds of picks get a route, whether they're crowded or far apart" (seed: u64) {
+  for (max_aisles, scale) in [(30, 4), (30, 100), (400, 20)] {
+    problem = random_problem(seed, max_aisles, max_picks: 600, scale)
+    route = shortest_route(problem.layout(), problem.picks)
+    expect route.steps.sum(step => step.picks.size) == problem.picks.size
+  }
+}
