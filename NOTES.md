@@ -17,3 +17,17 @@
    that the README says.
 6. A layout or an item that makes no sense is refused with the reason, and never guessed at.
 7. Hundreds of picks are planned with no wait that I'd notice.
+
+## Other rules that a user would notice
+- A distance with more than three decimal places is refused, and not rounded.
+- Aisle lengths and spacings have to be above 0. With one aisle there's no gap, so a single number
+  for `spacing` isn't used.
+- A layout is refused if its aisle lengths, its spacings and the depot's offset add up to more than
+  10^14, so that any route's length fits in 64 bits.
+- With no picks, the route has no steps. Items right at the depot are collected by a first step of
+  length 0.
+- A step ends only where the picker turns, collects something or finishes.
+- If several picks aren't in the warehouse, the error names the first by aisle, depth and name.
+- The command refuses a layout with an unknown field, a pick list with no header row, and an item
+  with a blank name. It ignores other columns of a pick list, and spaces around a cell.
+- The command prints a control character in an item's name as U+FFFD.

@@ -101,5 +101,27 @@ None of that depends on the order of the pick list.
 
 ## What's proved, and what's tested
 
-Every call checks that its route is a round trip that keeps to the corridors and collects each
-item. That it's the shortest, and the rule for ties, are tested against exhaustive searches.
+The claims are on `shortest_route` and `Layout.new`, and src/pickpath/rules.stet says what they mean
+by a route. They cover every call of the library that returns or fails.
+
+**Proved**
+- No route is shorter than the one that's returned. That covers every list of steps along the
+  corridors that starts and ends at the depot and collects the items, however it wanders.
+- The steps add up to exactly the route's length.
+- The same picks in another order give the same route.
+- `Layout.new` accepts exactly the layouts that make sense, and keeps the dimensions that it's
+  given. A pick list is refused exactly when one of its picks isn't in the warehouse.
+
+**Checked on every call,** by a proved check. If one failed, the call would panic and not return a
+wrong route.
+- The route starts and ends at the depot, and each step keeps to one corridor, so it never cuts
+  through shelves.
+- Each item is collected at its own place, as many times as it's listed.
+- The route is as long as the plan that the solver chose. The proof that it's shortest relies on
+  this.
+
+**Only tested**
+- That those checks pass, and that nothing else panics.
+- That ties follow the rule above, against a search of every way to walk small warehouses.
+- `Layout.evenly_spaced`, which reason a refusal gives, the command's reading and printing, and
+  speed.
