@@ -47,6 +47,6 @@ fn main() -> u8 {
     }
   }
 
-  io.with_stdout(add => add(output)) catch e { return report_error(3, "output was lost: {e}") }
+  io.write_stdout(output) catch e { return report_error(3, "output was lost: {e}") }
   0
 }

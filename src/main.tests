@@ -1,5 +1,5 @@
 // These tests run the real main on a simulated machine.
-import server/scenarios { CommandResult, run_command, write_file }
+import server/scenarios { CommandResult, run_command, start_command, write_file }
 
 const example_layout: [u8] = embed "../example/layout.json"
 const example_picks: [u8] = embed "../example/picks.csv"
@@ -78,6 +78,30 @@ test "a bad layout is refused with the reason" with scenarios {
   expect_run(layout, header, refusal("layout: {message}"))
 }
 
+test "a layout has to have exactly the three fields" with scenarios {
+  (fields, message) = each(
+    (`"spacing": 4, "depot": 0, "width": 2`, "line 1: the name at column 53 isn't allowed here"),
+    (`"spacing": 4, "depot": 0, "depot": 2`, `"depot": appears twice`),
+    (`"spacing": 4`, `"depot": is needed`),
+    (`"depot": 0`, `"spacing": is needed`),
+  )
+
+  expect_run("\{\"aisle_lengths\": [9, 9], {fields}}", header, refusal("layout: {message}"))
+}
+
+test "a pick list has to begin with a header that names each column once" with scenarios {
+  missing = "there's no column with this name"
+  (picks, message) = each(
+    ("", "item: {missing}"),
+    ("nuts,1,2\n", "item: {missing} (no field matches 'nuts' or '1' or '2')"),
+    ("nuts,1,2\ntape,2,3\n", "item: {missing} (no field matches 'nuts' or '1' or '2')"),
+    ("item,aisle\nnuts,1\n", "depth: {missing}"),
+    ("item,aisle,depth,depth\nnuts,1,2,3\n", "two columns have the same name"),
+  )
+
+  expect_run(two_aisles, picks, refusal("picks: {message}, on line 1"))
+}
+
 test "a bad pick is refused with the reason" with scenarios {
   (row, message) = each(
     ("nuts,3,1", `"nuts" is in aisle 3, but the aisles go from 1 to 2`),
@@ -98,5 +122,17 @@ test "input that can't be read ends with 2" with scenarios {
     write_file("x", [u8(255)])
     expect run_command("x") == CommandResult { exit_code: 2, stderr: "pickpath: x isn't UTF-8\n" }
     expect run_command("").exit_code == 2
+  })
+}
+
+test "output that can't be written ends with 3" with scenarios {
+  scenarios.run(main, autostart: false, () => {
+    write_file("layout", two_aisles)
+    command = start_command("layout")
+    command.close_output()
+    command.type_text(header)
+    command.close_input()
+    expect command.wait_for_exit(1s) == 3
+    expect command.stderr() == "pickpath: output was lost: \"standard output\": it's closed\n"
   })
 }
