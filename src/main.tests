@@ -1,5 +1,8 @@
 // These tests run the real main on a simulated machine.
 import server/scenarios { CommandResult, run_command, start_command, write_file }
+import ./picker
+import ./pickpath/model { Problem, random_problem }
+import ./pickpath/pickpath { Length }
 
 const example_layout: [u8] = embed "../example/layout.json"
 const example_picks: [u8] = embed "../example/picks.csv"
@@ -52,6 +55,42 @@ test "each gap may have its own spacing, and the columns may be in any order" wi
         + "3.125  along the front to the depot\n 6.25  in total\n",
     },
   )
+}
+
+// Writes a problem's files, with one number for the spacing if that will do, and runs the command.
+fn directions_for(problem: Problem) -> Text {
+  first = problem.spacings.first() else Length(1)
+  spacing = if problem.spacings.all(other => other == first) {
+    "{first}"
+  } else {
+    "{problem.spacings}"
+  }
+
+  write_file(
+    "layout",
+    "\{\"aisle_lengths\": {problem.lengths}, \"spacing\": {spacing}, \"depot\": {problem.depot}}",
+  )
+
+  rows = problem.picks.map(pick => "{pick.item},{pick.aisle},{pick.depth}\n")
+  run = run_command("layout", input: header + rows.join(""))
+  expect run.exit_code == 0 and run.stderr == ""
+  run.stdout
+}
+
+test "a picker who follows the directions walks a shortest route" (seed: u64) with scenarios {
+  scenarios.run(main, autostart: false, () => {
+    for (scale, unit) in [(2, Length(10)), (8, Length(0.125)), (30_000, Length(0.001))] {
+      problem = random_problem(seed, max_aisles: 7, max_picks: 7, scale, unit)
+      expect picker.follow(problem, directions_for(problem)) == problem.shortest_length()
+    }
+  })
+}
+
+test "a picker can follow the directions for hundreds of picks" (seed: u64) with scenarios {
+  scenarios.run(main, autostart: false, () => {
+    problem = random_problem(seed, max_aisles: 40, max_picks: 400, scale: 50, unit: 0.25)
+    _ = picker.follow(problem, directions_for(problem))
+  })
 }
 
 test "a route may have no walking in it" with scenarios {

@@ -30,6 +30,54 @@ try_size() {
     $2 == "along" { sum += thousandths }
     END { if ($3 != "total" || sum != thousandths) { print "the steps do not add up"; exit 1 } }
   ' route
+
+  follow_directions
+}
+
+# Walks the printed route. Each line has to start on the corridor that it names, be as long as it
+# says, and end where its items are. Distances are in thousandths, and x is from aisle 1.
+follow_directions() {
+  awk '
+    function exact(number) { return int(number * 1000 + 0.5) }
+    function apart(a, b) { return a > b ? a - b : b - a }
+    function x_of(aisle) { return (aisle - 1) * 2750 }
+    function length_of(aisle) { return aisle == 1 ? 50000 : 50000 + aisle % 7 * 1000 }
+    function slant(aisle,  squared, root) {
+      squared = 2750 ^ 2 + (length_of(aisle + 1) - length_of(aisle)) ^ 2
+      root = int(sqrt(squared))
+      return root * root == squared ? root : root + 1
+    }
+    function expect(holds, what) {
+      if (!holds) { print "line " FNR " has the wrong " what ": " $0; exit 1 }
+    }
+
+    BEGIN { x = depot = 10000; y = 0 }
+    FILENAME == "rows" { split($0, cell, ","); place[cell[1]] = x_of(cell[2]) " " exact(cell[3]); next }
+    $3 == "total" { expect(x == depot && y == 0, "place"); next }
+    {
+      gsub(",", "")
+      if ($4 == "front") {
+        expect(y == 0, "corridor")
+        to = $7 == "depot" ? depot : x_of($7)
+        walked = apart(x, to)
+        x = to
+      } else if ($4 == "back") {
+        aisle = x / 2750 + 1
+        expect(y == length_of(aisle), "corridor")
+        for (walked = 0; aisle < $7; aisle++) walked += slant(aisle)
+        for (; aisle > $7; aisle--) walked += slant(aisle - 1)
+        x = x_of(aisle)
+        y = length_of(aisle)
+      } else {
+        expect($3 == "aisle" && x == x_of($4) && exact($7) <= length_of($4), "corridor")
+        walked = apart(y, exact($7))
+        y = exact($7)
+      }
+
+      expect(walked == exact($1), "length")
+      for (word = 9; word <= NF; word++) expect(place[$word] == x " " y, "items")
+    }
+  ' rows route
 }
 
 # The time limits are generous, for a slow or busy machine.

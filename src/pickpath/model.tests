@@ -8,9 +8,16 @@ pub data Problem { lengths: List<Length>, spacings: List<Length>, depot: Length,
 
 pub fn Problem.layout(self) -> Layout { Layout.new(@lengths, @spacings, @depot) }
 
-// Makes a problem from whole numbers up to `scale`. With a small scale, routes often tie, and picks
-// often share a place or are at the end of an aisle. The depot may be beyond the outer aisles.
-pub fn random_problem(seed: u64, max_aisles: Int, max_picks: Int, scale: Int) -> Problem {
+// Makes a problem from whole numbers of `unit`, up to `scale`. With a small scale, routes often
+// tie, and picks often share a place or are at the end of an aisle. The depot may be beyond the
+// outer aisles.
+pub fn random_problem(
+  seed: u64,
+  max_aisles: Int,
+  max_picks: Int,
+  scale: Int,
+  unit: Length = 1,
+) -> Problem {
   var rng = random.new(seed)
   aisle_count = 1 + rng.below(max_aisles)
   is_rectangular = rng.below(2) == 0
@@ -24,14 +31,14 @@ pub fn random_problem(seed: u64, max_aisles: Int, max_picks: Int, scale: Int) ->
   var picks = List<Pick>()
   for number in 0..rng.below(max_picks + 1) {
     at = rng.below(aisle_count)
-    depth = Length(rng.below(lengths[at] + 1))
+    depth = unit * rng.below(lengths[at] + 1)
     picks.push(Pick { aisle: at + 1, depth, item: "item {number % 5}" })
   }
 
   Problem {
-    lengths: lengths.map(n => Length(n)),
-    spacings: spacings.map(n => Length(n)),
-    depot: Length(rng.below(spacings.sum() + 3) - 1),
+    lengths: lengths.map(n => unit * n),
+    spacings: spacings.map(n => unit * n),
+    depot: unit * (rng.below(spacings.sum() + 3) - 1),
     picks,
   }
 }
@@ -52,6 +59,10 @@ pub fn Problem.pick_places(self) -> List<Place> {
   @picks.map(pick => @place(pick.aisle, pick.depth))
 }
 
+pub fn Problem.back_ends(self) -> List<Place> {
+  List.filled_by(@lengths.size, at => @place(at + 1, @lengths[at]))
+}
+
 // All of the floor that can be walked on.
 pub fn Problem.stretches(self) -> List<Stretch> {
   var front = [@depot_place()] + List<Place>(), back = List<Place>(), all = List<Stretch>()
@@ -66,7 +77,7 @@ pub fn Problem.stretches(self) -> List<Stretch> {
 }
 
 // Joins each place to the next by a straight line.
-fn join_up(places: [Place]) -> List<Stretch> {
+pub fn join_up(places: [Place]) -> List<Stretch> {
   var line = places.sorted_by(place => (place.x, place.y))
   line.dedup()
   List.filled_by(line.size - 1, at => {
