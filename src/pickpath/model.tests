@@ -46,6 +46,8 @@ pub fn random_problem(
 // In thousandths, to the right of aisle 1 and behind the front cross aisle.
 pub data Place { x: Int, y: Int }
 
+pub Place is Ordered
+
 // A piece of floor with no junction, pick or depot inside it. `from` is its left or front end.
 pub data Stretch { from: Place, to: Place, length: Int }
 
@@ -66,14 +68,21 @@ pub fn Problem.back_ends(self) -> List<Place> {
 // All of the floor that can be walked on.
 pub fn Problem.stretches(self) -> List<Stretch> {
   var front = [@depot_place()] + List<Place>(), back = List<Place>(), all = List<Stretch>()
+  picks = @pick_places()
   for at, length in @lengths {
     (mouth, end) = (@place(at + 1, 0), @place(at + 1, length))
-    all.append(join_up(@pick_places().filter(place => place.x == mouth.x) + [mouth, end]))
+    all.append(join_up(picks.filter(place => place.x == mouth.x) + [mouth, end]))
     front.push(mouth)
     back.push(end)
   }
 
   all + join_up(front) + join_up(back)
+}
+
+// From left to right. At each aisle, its own stretches come first, then the front, then the back.
+pub fn Problem.stretches_in_tie_order(self) -> List<Stretch> {
+  @stretches()
+    .sorted_by(stretch => (stretch.from.x, stretch.to.x != stretch.from.x, stretch.from.y))
 }
 
 // Joins each place to the next by a straight line.

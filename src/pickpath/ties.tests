@@ -1,11 +1,9 @@
-// Checks the rule for ties against a search that follows README.md's words.
+// Checks the rule for ties against a search that follows README.md's words. That's too slow for
+// long lists, so those are checked against tie_model, which has to agree with it on short ones.
+import random
 import ./model { Place, Problem, Stretch, random_problem }
 import ./pickpath { Layout, Length, Pick, shortest_route }
-
-// From left to right. At each aisle, its own stretches come first, then the front, then the back.
-fn in_tie_order(stretches: [Stretch]) -> List<Stretch> {
-  stretches.sorted_by(stretch => (stretch.from.x, stretch.to.x != stretch.from.x, stretch.from.y))
-}
+import ./tie_model { documented_walk }
 
 // Tries 0, 1 and 2 times for each stretch that `times` has no number for yet. Returns the first
 // round trip that's within the budget.
@@ -75,15 +73,19 @@ fn first_walk(stretches: [Stretch], times: [Int], walk: [Place]) -> List<Place>?
   none
 }
 
-// Keeps the places where the picker turns, first comes to a pick, or finishes.
-fn step_ends(walk: [Place], picks: [Place]) -> List<Place> {
-  var ends = List<Place>()
+// Keeps the places where the picker turns, first comes to a pick, or finishes. Each has the items
+// that are collected there, in the byte order of their names.
+fn step_ends(problem: Problem, walk: [Place]) -> List<(Place, List<Pick>)> {
+  var waiting = problem.picks.group_by(pick => problem.place(pick.aisle, pick.depth))
+  var ends = List<(Place, List<Pick>)>()
   for at, place in walk {
-    is_new_pick = picks.has(place) and not walk[..at].has(place)
+    picks = waiting.swap_remove(place) else []
     is_turn = at > 0
       and (at == walk.size - 1 or direction(walk[at - 1], place) != direction(place, walk[at + 1]))
 
-    if is_new_pick or is_turn { ends.push(place) }
+    if not picks.is_empty() or is_turn {
+      ends.push((place, picks.sorted_by(pick => pick.item.bytes)))
+    }
   }
 
   ends
@@ -93,17 +95,22 @@ fn direction(from: Place, to: Place) -> (Int, Int) {
   if from.x == to.x { (0, (to.y - from.y).sign()) } else { ((to.x - from.x).sign(), 0) }
 }
 
+fn expect_route_to_follow(problem: Problem, walk: [Place]) {
+  ends = shortest_route(problem.layout(), problem.picks).steps.map(step => match step.to {
+    :depot => (problem.depot_place(), step.picks)
+    :in_aisle(aisle, depth) => (problem.place(aisle, depth), step.picks)
+  })
+
+  expect ends == step_ends(problem, walk)
+}
+
 fn expect_documented_route(problem: Problem) {
-  stretches = in_tie_order(problem.stretches())
+  stretches = problem.stretches_in_tie_order()
   walk = first_round_trip(problem, stretches, [], problem.shortest_length().units)
     else panic("the shortest length is that of some round trip")
 
-  ends = shortest_route(problem.layout(), problem.picks).steps.map(step => match step.to {
-    :depot => problem.depot_place()
-    :in_aisle(aisle, depth) => problem.place(aisle, depth)
-  })
-
-  expect ends == step_ends(walk, problem.pick_places())
+  expect_route_to_follow(problem, walk)
+  expect documented_walk(problem) == walk
 }
 
 test "a tie goes to the route that walks the first stretch fewer times" {
@@ -130,4 +137,31 @@ test "a random problem gets the documented route" (seed: u64) {
   for scale in [2, 4, 7] {
     expect_documented_route(random_problem(seed, max_aisles: 4, max_picks: 6, scale))
   }
+}
+
+test "a long list gets the documented route" (seed: u64) {
+  // The aisles go from crowded to mostly empty. The scales are small, so that many routes tie.
+  for (max_aisles, max_picks, scale) in [(12, 40, 6), (30, 300, 12), (60, 100, 4), (100, 30, 8)] {
+    problem = random_problem(seed, max_aisles, max_picks, scale)
+    expect_route_to_follow(problem, documented_walk(problem))
+  }
+}
+
+test "900 picks in 150 aisles get the documented route" {
+  // The longest gap in an aisle is often half of it, so going through ties with dipping in.
+  var rng = random.new(1)
+  picks = List.filled_by(900, number => {
+    Pick { aisle: 1 + rng.below(150), depth: Length(rng.below(7)), item: "item {number}" }
+  })
+
+  depot: Length = each(-1, 74.5, 100, 149)
+  problem = Problem { lengths: List.filled(150, 6), spacings: List.filled(149, 1), depot, picks }
+  expect_route_to_follow(problem, documented_walk(problem))
+}
+
+test "items at one place are in the byte order of their names" {
+  names: List<Text> = ["10", "9", "Z", "a", "a b", "ab", "z", "é", "ｚ", "𝐳"]
+  picks = names.reversed().map(item => Pick { aisle: 1, depth: 1, item })
+  expect shortest_route(Layout.new([2], [], 0), picks).steps[0].picks.map(pick => pick.item)
+    == names
 }
