@@ -66,6 +66,9 @@ pub fn Layout.new(aisle_lengths: [Length], spacings: [Length], depot: Length) ->
       and has_dimensions(result.aisles, aisle_lengths, spacings)
   }
 
+  // A refusal's reason is true.
+  claim if fails error { is_true_of(error, aisle_lengths, spacings, depot) }
+
   check_dimensions(aisle_lengths, spacings, depot)
 
   var aisles: List<Aisle> = [Aisle { length: aisle_lengths[0], front_offset: 0, back_offset: 0 }]
@@ -86,6 +89,23 @@ pub fn Layout.new(aisle_lengths: [Length], spacings: [Length], depot: Length) ->
 
 pub fn Layout.evenly_spaced(aisle_lengths: [Length], spacing: Length, depot: Length) -> Layout
     fails LayoutError {
+  // The same as for `Layout.new`, with that spacing in every gap.
+  spec spacings = range_list(1, aisle_lengths.size).map(_ => spacing)
+
+  claim succeeds == makes_sense(aisle_lengths, spacings, depot)
+  claim if succeeds {
+    result.depot == depot
+      and result.aisles.size == aisle_lengths.size
+      and has_dimensions(result.aisles, aisle_lengths, spacings)
+  }
+
+  claim if fails error { is_true_of(error, aisle_lengths, spacings, depot) }
+
+  // Each aisle is a whole number of spacings from the first.
+  claim if succeeds {
+    every at, aisle in result.aisles { aisle.front_offset.units == at * spacing.units }
+  }
+
   Layout.new(aisle_lengths, List.filled(max(aisle_lengths.size - 1, 0), spacing), depot)
 }
 
@@ -93,10 +113,29 @@ spec fn makes_sense(aisle_lengths: [Length], spacings: [Length], depot: Length) 
   spacings.size == aisle_lengths.size - 1
     and (every length in aisle_lengths { length > 0 })
     and (every spacing in spacings { spacing > 0 })
-    and aisle_lengths.sum(length => length.units)
-        + spacings.sum(spacing => spacing.units)
-        + max(depot.units, -depot.units)
-      <= max_total_length.units
+    and total_of(aisle_lengths, spacings, depot) <= max_total_length.units
+}
+
+spec fn total_of(aisle_lengths: [Length], spacings: [Length], depot: Length) -> Int {
+  aisle_lengths.sum(length => length.units)
+    + spacings.sum(spacing => spacing.units)
+    + max(depot.units, -depot.units)
+}
+
+spec fn is_true_of(
+  error: LayoutError,
+  aisle_lengths: [Length],
+  spacings: [Length],
+  depot: Length,
+) -> Bool {
+  match error {
+    :no_aisles => aisle_lengths.size == 0
+    :wrong_spacing_count(expected, found) =>
+      expected == aisle_lengths.size - 1 and found == spacings.size and expected != found
+    :aisle_not_positive(aisle) => 1 <= aisle <= aisle_lengths.size and aisle_lengths[aisle - 1] <= 0
+    :spacing_not_positive(aisle) => 1 <= aisle <= spacings.size and spacings[aisle - 1] <= 0
+    :too_large => total_of(aisle_lengths, spacings, depot) > max_total_length.units
+  }
 }
 
 // `aisles` may be just the first few.
@@ -120,6 +159,7 @@ spec fn is_diagonal(long: Int, width: Int, height: Int) -> Bool {
 
 fn check_dimensions(aisle_lengths: [Length], spacings: [Length], depot: Length) {
   claim succeeds == makes_sense(aisle_lengths, spacings, depot)
+  claim if fails error { is_true_of(error, aisle_lengths, spacings, depot) }
 
   if aisle_lengths.is_empty() { fail LayoutError.no_aisles }
   if spacings.size != aisle_lengths.size - 1 {
