@@ -34,6 +34,9 @@ pub fn shortest_route(layout: Layout, picks: [Pick]) -> Route fails PickError {
   // It refuses a list exactly when one of the picks isn't in the warehouse.
   claim succeeds == every pick in picks { rules.is_in_warehouse(layout, pick.aisle, pick.depth) }
 
+  // It then names the first such pick by aisle, depth and name, and says what's wrong with it.
+  claim if fails error { rules.is_right_refusal(layout, picks, error) }
+
   // The route is a round trip that keeps to the corridors and collects each pick, at its place.
   // - This holds because it's checked on every call.
   claim if succeeds { rules.is_route(layout, picks, result.steps) }
@@ -54,6 +57,14 @@ pub proof fn order_is_ignored(layout: Layout, picks: [Pick], reordered: [Pick]) 
   claim if shortest_route(layout, picks) returns route
       and shortest_route(layout, reordered) returns other {
     route == other
+  }
+}
+
+// The same picks in another order are refused with the same error.
+pub proof fn order_is_ignored_in_refusals(layout: Layout, picks: [Pick], reordered: [Pick]) {
+  require is_permutation(picks, reordered)
+  claim if shortest_route(layout, picks) fails error {
+    shortest_route(layout, reordered) fails other and error == other
   }
 }
 

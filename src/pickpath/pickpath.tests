@@ -66,6 +66,32 @@ test "the same bad pick is reported however the list is ordered" {
   ) fails :outside_aisle(_, 10)
 }
 
+test "of many bad picks, the first by aisle, depth and name is reported" (seed: u64) {
+  layout = Layout.new([10, 12], [3], 0)
+  good = [pick("a", 1, 0), pick("a", 1, 10), pick("a", 2, 11)]
+  errors: List<PickError> = [
+    :no_such_aisle(pick("z", -1, 99), 2),
+    :no_such_aisle(pick("y", 0, 1), 2),
+    :outside_aisle(pick("x", 1, -0.001), 10),
+    :outside_aisle(pick("B", 1, 11), 10),
+    :outside_aisle(pick("a", 1, 11), 10),
+    :outside_aisle(pick("A", 1, 100), 10),
+    :outside_aisle(pick("c", 2, -5), 12),
+    :no_such_aisle(pick("b", 3, -7), 2),
+  ]
+
+  var rng = random.new(seed)
+  for first, expected in errors {
+    var picks = errors[first..].map(error => match error {
+      :no_such_aisle(bad, _) | :outside_aisle(bad, _) => bad
+    })
+
+    picks.extend(good)
+    rng.shuffle(edit picks)
+    expect shortest_route(layout, picks) fails error and error == expected
+  }
+}
+
 test "the largest layout doesn't overflow" {
   long: Length = 49_999_999_999_999
   layout = Layout.evenly_spaced([long, 0.001, long], 0.001, 0)

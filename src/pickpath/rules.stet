@@ -1,6 +1,6 @@
 // What the claims mean by a route. None of this runs, and it calls none of the solver.
 import ./layout { Layout, Length }
-import ./picks { Pick }
+import ./picks { Pick, PickError }
 import ./route { Point, Step }
 
 // A round trip from the depot that collects each pick as many times as it's listed.
@@ -67,6 +67,26 @@ pub spec fn reaches_its_picks(layout: Layout, step: Step) -> Bool {
 
 pub spec fn is_in_warehouse(layout: Layout, aisle: Int, depth: Length) -> Bool {
   1 <= aisle <= layout.aisles.size and 0 <= depth <= layout.aisles[aisle - 1].length
+}
+
+// The error names the first of the bad picks by aisle, depth and name, and says what's wrong with
+// it.
+pub spec fn is_right_refusal(layout: Layout, picks: [Pick], error: PickError) -> Bool {
+  match error {
+    :no_such_aisle(pick, count) => is_first_bad_pick(layout, picks, pick)
+      and count == layout.aisles.size
+      and not (1 <= pick.aisle <= count)
+    :outside_aisle(pick, length) => is_first_bad_pick(layout, picks, pick)
+      and 1 <= pick.aisle <= layout.aisles.size
+      and length == layout.aisles[pick.aisle - 1].length
+  }
+}
+
+spec fn is_first_bad_pick(layout: Layout, picks: [Pick], bad: Pick) -> Bool {
+  picks.has(bad) and not is_in_warehouse(layout, bad.aisle, bad.depth) and every pick in picks {
+    is_in_warehouse(layout, pick.aisle, pick.depth)
+      or (bad.aisle, bad.depth, bad.item) <= (pick.aisle, pick.depth, pick.item)
+  }
 }
 
 pub spec fn is_point(layout: Layout, point: Point) -> Bool {
