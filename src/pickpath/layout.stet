@@ -21,6 +21,13 @@ pub type Layout {
   claim @aisles.size > 0
   claim every aisle in @aisles { aisle.length > 0 }
   claim is_left_to_right(@aisles)
+  // It's small enough that the length of any route fits in a Length.
+  claim @aisles.sum(aisle => aisle.length.units) <= max_total_length.units
+  claim every aisle in @aisles {
+    0 <= aisle.front_offset <= max_total_length
+      and 0 <= aisle.back_offset.units <= 3 * max_total_length.units
+  }
+  claim -max_total_length.units <= @depot.units <= max_total_length.units
 
 pub spec fn is_left_to_right(aisles: [Aisle]) -> Bool {
   every j in 0..aisles.size {
@@ -58,6 +65,9 @@ pub fn show(length: Length) -> Text { length.text().without_trailing_zeros() }
 // `spacings` has the distance from the center of each aisle to the center of the next.
 pub fn Layout.new(aisle_lengths: [Length], spacings: [Length], depot: Length) -> Layout
     fails LayoutError {
+  claim never panics
+  claim terminates
+
   // Exactly the layouts that make sense are accepted, and they have the dimensions that were given.
   claim succeeds == makes_sense(aisle_lengths, spacings, depot)
   claim if succeeds {
@@ -74,6 +84,15 @@ pub fn Layout.new(aisle_lengths: [Length], spacings: [Length], depot: Length) ->
   var aisles: List<Aisle> = [Aisle { length: aisle_lengths[0], front_offset: 0, back_offset: 0 }]
   for at, spacing in spacings {
     invariant aisles.size == at + 1 and has_dimensions(aisles, aisle_lengths, spacings)
+    invariant is_left_to_right(aisles)
+    invariant aisles.sum(aisle => aisle.length.units)
+      == aisle_lengths[..at + 1].sum(length => length.units)
+    invariant aisles[at].front_offset.units == spacings[..at].sum(gap => gap.units)
+    invariant aisles[0].back_offset == 0
+
+    // A slant is no longer than its spacing and the two aisles' lengths.
+    invariant aisles[at].back_offset.units + aisles[at].length.units
+      <= aisles[at].front_offset.units + 2 * aisles.sum(aisle => aisle.length.units)
 
     left = aisles[at]
     length = aisle_lengths[at + 1]
@@ -89,6 +108,9 @@ pub fn Layout.new(aisle_lengths: [Length], spacings: [Length], depot: Length) ->
 
 pub fn Layout.evenly_spaced(aisle_lengths: [Length], spacing: Length, depot: Length) -> Layout
     fails LayoutError {
+  claim never panics
+  claim terminates
+
   // The same as for `Layout.new`, with that spacing in every gap.
   spec spacings = range_list(1, aisle_lengths.size).map(_ => spacing)
 
@@ -184,6 +206,7 @@ fn check_dimensions(aisle_lengths: [Length], spacings: [Length], depot: Length) 
 fn diagonal(width: Length, height: Length) -> Length {
   require 0 < width <= max_total_length, 0 <= height <= max_total_length
   claim is_diagonal(result.units, width.units, height.units)
+  claim result.units <= width.units + height.units
 
   target = square(width.units) + square(height.units)
   var too_short = width.units - 1, long_enough = width.units + height.units
