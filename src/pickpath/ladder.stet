@@ -3,6 +3,8 @@
 import ./layout { Layout }
 import ./picks { Pick }
 import ./proofs/routes { has_only_picks, is_column_of, is_ladder_of }
+import ./proofs/shapes { fits, has_every_pick, has_stops_in_order, is_well_formed }
+import ./rules { is_in_warehouse }
 
 // An aisle, or the place of a depot that isn't in front of an aisle.
 pub data Column {
@@ -20,9 +22,12 @@ pub data Spot { column: Size, depth: Int }
 // How a route uses one column. With `dips`, it goes in that far from each end and turns back.
 pub type Way = dips(from_front: Int, from_back: Int) | through_once | through_twice
 
-// The picks have to be in the warehouse, and sorted.
 pub fn Ladder.new(layout: Layout, picks: [Pick]) -> Ladder {
+  proved require are_sorted_picks(layout, picks)
+  claim never panics
   claim is_ladder_of(layout, picks, result)
+  claim is_well_formed(result), has_every_pick(result, picks)
+  claim result.columns.size == layout.aisles.size + shapes.extra_columns(result)
 
   var columns = aisle_columns(layout, picks)
   front_offset = layout.depot.units
@@ -37,10 +42,24 @@ pub fn Ladder.new(layout: Layout, picks: [Pick]) -> Ladder {
   Ladder { columns, depot }
 }
 
+pub spec fn are_sorted_picks(layout: Layout, picks: [Pick]) -> Bool {
+  (every pick in picks { is_in_warehouse(layout, pick.aisle, pick.depth) })
+    and every j in 0..picks.size {
+      every i in 0..j {
+        picks[i].aisle != picks[j].aisle or picks[i].depth <= picks[j].depth
+      }
+    }
+}
+
 fn aisle_columns(layout: Layout, picks: [Pick]) -> List<Column> {
+  proved require are_sorted_picks(layout, picks)
+  claim never panics
   claim result.size == layout.aisles.size
   claim every at, column in result { is_column_of(layout.aisles[at], column) }
   claim every at, column in result { has_only_picks(picks, at + 1, column.depths) }
+  claim every at, column in result { column.aisle == at + 1 and has_stops_in_order(column) }
+  claim every pick in picks { result[pick.aisle - 1].depths.has(pick.depth.units) }
+  claim result.sum(column => column.length) == layout.aisles.sum(aisle => aisle.length.units)
 
   var columns = List<Column>()
   for at, aisle in layout.aisles {
@@ -53,7 +72,16 @@ fn aisle_columns(layout: Layout, picks: [Pick]) -> List<Column> {
     })
   }
 
-  for pick in picks { columns[pick.aisle - 1].depths.push(pick.depth.units) }
+  for done, pick in picks {
+    invariant every at, column in columns { has_only_picks(picks[..done], at + 1, column.depths) }
+    invariant every column in columns { has_stops_in_order(column) }
+    invariant every earlier in picks[..done] {
+      columns[earlier.aisle - 1].depths.has(earlier.depth.units)
+    }
+
+    columns[pick.aisle - 1].depths.push(pick.depth.units)
+  }
+
   columns
 }
 
@@ -71,9 +99,22 @@ pub fn Column.has_stop_at_back(self) -> Bool { @length > 0 and @depths.last() ==
 pub fn Column.marks(self) -> List<Int> {
   claim result.size >= 2 and result[0] == 0 and result[result.size - 1] == @length
   claim every at in 1..result.size - 1 { 0 < result[at] < @length and @depths.has(result[at]) }
+  claim if @length > 0 { shapes.is_rising(result) }
+  claim if has_stops_in_order(self) {
+    every depth in @depths { result.has(depth) }
+  }
 
   var marks: List<Int> = [0]
-  for depth in @depths {
+  for done, depth in @depths {
+    invariant shapes.is_rising(marks)
+    invariant if has_stops_in_order(self) {
+      (marks.size == 1 or (done > 0 and marks[marks.size - 1] <= @depths[done - 1]))
+        and every earlier in @depths[..done] { earlier == @length or marks.has(earlier) }
+        and (done == 0
+          or @depths[done - 1] == @length
+          or @depths[done - 1] == marks[marks.size - 1])
+    }
+
     if marks[marks.size - 1] < depth < @length { marks.push(depth) }
   }
 
@@ -87,7 +128,10 @@ pub fn Column.marks(self) -> List<Int> {
 // Their order is the rule for ties: of any two, the earlier one is first to walk a stretch fewer
 // times, counting from the front.
 pub fn Column.ways(self) -> List<Way> {
-  claim if @length >= 0 { offers_every_way(self, result) }
+  proved require has_stops_in_order(self)
+  claim never panics
+  claim offers_every_way(self, result)
+  claim every way in result { fits(self, way) }
 
   if @length == 0 { return [:dips(0, 0)] }
 
@@ -95,6 +139,7 @@ pub fn Column.ways(self) -> List<Way> {
   var ways: List<Way> = [:dips(0, @length - marks[1]), :through_once]
   for at in 2..marks.size {
     invariant every depth in 0..marks[at - 1] { can_leave_out(self, ways, depth) }
+    invariant every way in ways { fits(self, way) }
 
     ways.push(:dips(marks[at - 1], @length - marks[at]))
   }

@@ -69,6 +69,10 @@ pub proof fn order_is_ignored_in_refusals(layout: Layout, picks: [Pick], reorder
 }
 
 fn route_for_sorted(layout: Layout, sorted_picks: [Pick]) -> Route {
+  proved require every j in 0..sorted_picks.size {
+    every i in 0..j { sorted_picks[i] <= sorted_picks[j] }
+  }
+
   claim if succeeds {
     rules.no_route_is_shorter(layout, sorted_picks, result.length)
   }

@@ -4,9 +4,11 @@
 // Some stretches make a round trip if they're connected, and an even number of them meet at each
 // junction. To tell that for one column, it's enough to know how the gap on each side of it is
 // crossed. There are only six cases of that, so one sweep over the columns finds the best choice.
-part proofs/lower_bound
+part proofs/lower_bound, proofs/plans
 
 import ./ladder { Ladder, Spot, Way, is_dip_around, offers_every_way }
+import ./layout { max_total_length }
+import ./proofs/shapes { fits, is_well_formed }
 import ./proofs/trips {
   Leg, across, backs, first_unpassed, fronts, is_trip, length_of, passes, walked_from,
   walked_within,
@@ -38,6 +40,12 @@ data Best { choice: Choice, distance: Int }
 type Row = [Best?; 6]
 
 pub fn shortest_plan(ladder: Ladder) -> Plan {
+  proved require is_well_formed(ladder)
+  claim never panics
+
+  // Its choices make one round trip, of the length that it says.
+  claim is_plan_for(ladder, result)
+
   // No round trip that comes to every stop is shorter.
   claim every legs: List<Leg> {
     if is_trip(ladder, legs) { result.length <= walked_from(ladder, legs, 0) }
@@ -47,8 +55,18 @@ pub fn shortest_plan(ladder: Ladder) -> Plan {
   whole = rows[0][Int(Gap.unused)] else panic("some round trip reaches every stop")
 
   var choices = List<Choice>(), left = Gap.unused
-  for row in rows {
+  for at, row in rows {
+    invariant choices.size == at and left == gap_before(choices, at)
+    invariant every done in 0..at { is_choice_for(ladder, choices, done) }
+    invariant if at == rows.size {
+      left is :unused and whole.distance == length_of_choices(ladder, choices)
+    } else {
+      rows[at][Int(left)] is some(rest)
+        and whole.distance == length_of_choices(ladder, choices) + rest.distance
+    }
+
     best = row[Int(left)] else panic("a best choice leads to a gap that has one too")
+    prove is_sound(best, ladder, at, left, rows[min(at + 1, rows.size - 1)])
     choices.push(best.choice)
     left = best.choice.gap
   }
@@ -59,13 +77,23 @@ pub fn shortest_plan(ladder: Ladder) -> Plan {
 // This goes from right to left so that the plan can be read from left to right, which lets the
 // leftmost choice settle a tie.
 fn best_rows(ladder: Ladder) -> List<Row> {
+  proved require is_well_formed(ladder)
+  claim never panics
   claim result.size == ladder.columns.size
   claim if result.size > 0 { is_lower_bound(ladder, 0, result[0]) }
+  claim is_usable(ladder, 0, result[0])
+  claim every at, row in result {
+    is_sound_row(row, ladder, at, result[min(at + 1, result.size - 1)])
+  }
 
   var rows: List<Row> = List.filled(ladder.columns.size, [none; 6]), row: Row = [none; 6]
   for at in reverse 0..ladder.columns.size {
     // No trip does better, from this column on, than the latest row says.
     invariant at == ladder.columns.size or is_lower_bound(ladder, at, row)
+    invariant at == ladder.columns.size or (is_usable(ladder, at, row) and rows[at] == row)
+    invariant every done in at..rows.size {
+      is_sound_row(rows[done], ladder, done, rows[min(done + 1, rows.size - 1)])
+    }
 
     row = best_row(ladder, at, row)
     rows[at] = row
@@ -78,30 +106,44 @@ fn best_rows(ladder: Ladder) -> List<Row> {
 fn best_row(ladder: Ladder, at: Size, next: Row) -> Row {
   require at < ladder.columns.size
   proved require at + 1 == ladder.columns.size or is_lower_bound(ladder, at + 1, next)
+  proved require is_well_formed(ladder),
+    at + 1 == ladder.columns.size or is_usable(ladder, at + 1, next)
+  claim never panics
   claim is_lower_bound(ladder, at, result)
+  claim is_sound_row(result, ladder, at, next), is_usable(ladder, at, result)
 
   ways = ladder.columns[at].ways()
   var row: Row = [none; 6]
   for left in Gap.all { row[Int(left)] = best_choice(ladder, at, left, ways, next) }
 
   proof bound_extends(ladder, at, ways, row, next)
+  proof front_is_always_open(ladder, at, ways, row, next)
   row
 }
 
 fn best_choice(ladder: Ladder, at: Size, left: Gap, ways: [Way], next: Row) -> Best? {
   require at < ladder.columns.size
+  proved require is_well_formed(ladder),
+    at + 1 == ladder.columns.size or is_usable(ladder, at + 1, next)
+  proved require every way in ways { fits(ladder.columns[at], way) }
+  claim never panics
   claim beats_all(result, ladder, at, left, ways, next)
+  claim if result is some(found) { is_sound(found, ladder, at, left, next) }
 
   var best: Best? = none
   for tried, way in ways {
     invariant beats_all(best, ladder, at, left, ways[..tried], next)
+    invariant if best is some(found) { is_sound(found, ladder, at, left, next) }
 
     for done, right in Gap.all {
       invariant every gap: Gap {
         if Int(gap) < done { beats(best, ladder, at, left, way, gap, next) }
       }
 
+      invariant if best is some(found) { is_sound(found, ladder, at, left, next) }
+
       if not can_be_walked(ladder, at, left, way, right) { continue }
+      proof choice_is_small(ladder, at, way, right)
       rest = distance_from_gap(ladder, at, right, next) else continue
       distance = way.distance(ladder.columns[at].length) + rest
 
