@@ -1,12 +1,21 @@
 // Puts the stretches that a plan chose into the order in which they're walked.
+part proofs/circuit, proofs/exits, proofs/one_piece
+
 import ./ladder { Ladder, Spot }
 import ./layout { Length }
 import ./picks { Pick }
+import ./proofs/paths {
+  are_joined, comes_to, distance_between, is_move_in, is_path, is_round_trip, path_length, walks_in,
+}
+import ./proofs/shapes { is_well_formed }
+import ./proofs/trips { across, length_of }
 import ./route { Point, Stop }
-import ./sweep { Plan }
+import ./sweep { Plan, gap_before, is_choice_for, is_plan_for }
 
 // Where the picker turns or collects something. `picks` are the ladder's own, and sorted.
 internal fn stops_in_order(ladder: Ladder, plan: Plan, picks: [Pick]) -> List<Stop> {
+  proved require is_well_formed(ladder), is_plan_for(ladder, plan)
+
   var waiting = picks.group_by(pick => (pick.aisle, pick.depth.units)), stops = List<Stop>()
   path = spots_in_order(ladder, plan)
   for at, spot in path {
@@ -48,6 +57,8 @@ fn point_at(ladder: Ladder, spot: Spot) -> Point {
 
 // Every junction and pick that's passed, from the depot back to the depot.
 fn spots_in_order(ladder: Ladder, plan: Plan) -> List<Spot> {
+  proved require is_well_formed(ladder), is_plan_for(ladder, plan)
+
   var path: List<Spot> = [ladder.depot_spot()], seen = Set<Spot>()
   for junction in junctions_in_order(ladder, plan) {
     walk_to(ladder, edit path, junction)
@@ -85,6 +96,11 @@ data Unwalked { aisle: Int, front: Int, back: Int }
 // Hierholzer's method. It walks until it's stuck, and then backs up, splicing in a loop wherever
 // something was left. So each junction is left by the first exit that lets the walk be finished.
 fn junctions_in_order(ladder: Ladder, plan: Plan) -> List<Spot> {
+  proved require is_well_formed(ladder), is_plan_for(ladder, plan)
+  claim never panics
+  claim terminates
+  claim is_circuit_of(ladder, plan, result)
+
   var unwalked = plan.choices.map(choice => Unwalked {
     aisle: choice.way.crossings(),
     front: choice.gap.front,
@@ -92,37 +108,71 @@ fn junctions_in_order(ladder: Ladder, plan: Plan) -> List<Spot> {
   })
 
   var trail: List<Spot> = [ladder.depot_spot()], finished = List<Spot>()
+  spec whole = unwalked
+  spec var ending = trail
+  proof starts_well(ladder, plan, whole)
   while trail.pop() is some(junction) {
+    invariant is_under_way(ladder, whole, unwalked, trail, finished, ending)
+    decreases 2 * stretch_count(unwalked) + trail.size
+
+    spec before = unwalked
     if take_first_exit(ladder, edit unwalked, junction) is some(next) {
+      proof goes_on(ladder, whole, before, unwalked, trail + [junction], finished, ending, next)
       trail.extend([junction, next])
     } else {
+      proof backs_up(ladder, whole, unwalked, trail, finished, ending, junction)
+      spec ending = ending + trail[max(trail.size - 1, 0)..]
       finished.push(junction)
     }
   }
 
+  proof ends_well(ladder, plan, whole, unwalked, finished)
   finished.reverse()
   finished
 }
 
 // The rule for ties: along the aisle, then left, then right. Returns the junction that's reached.
 fn take_first_exit(ladder: Ladder, edit unwalked: [Unwalked], junction: Spot) -> Spot? {
+  proved require is_well_formed(ladder),
+    is_on_ladder(ladder, unwalked),
+    is_junction(ladder, junction)
+  claim never panics
+  claim if result is some(next) {
+    is_one_less(ladder, old unwalked, unwalked, junction, next)
+  } else {
+    unwalked == old unwalked and exits(ladder, unwalked, junction.column, junction.depth) == 0
+  }
+
   (at, columns) = (junction.column, ladder.columns[..])
   if use_up(edit unwalked[at].aisle) {
+    proof one_column_differs(ladder, old unwalked, unwalked, at, unwalked.size)
     return Spot { column: at, depth: columns[at].length - junction.depth }
   }
 
   if junction.depth == 0 {
-    if at > 0 and use_up(edit unwalked[at - 1].front) { return Spot { column: at - 1, depth: 0 } }
-    if use_up(edit unwalked[at].front) { return Spot { column: at + 1, depth: 0 } }
+    if at > 0 and use_up(edit unwalked[at - 1].front) {
+      proof one_column_differs(ladder, old unwalked, unwalked, at - 1, unwalked.size)
+      return Spot { column: at - 1, depth: 0 }
+    }
+
+    if use_up(edit unwalked[at].front) {
+      proof one_column_differs(ladder, old unwalked, unwalked, at, unwalked.size)
+      return Spot { column: at + 1, depth: 0 }
+    }
+
     return none
   }
 
   // The back cross aisle runs straight past a column that has no aisle.
   if columns[..at].find_last_where(column => column.length > 0) is some(left) {
-    if use_up(edit unwalked[left].back) { return ladder.back_end(left) }
+    if use_up(edit unwalked[left].back) {
+      proof one_column_differs(ladder, old unwalked, unwalked, left, unwalked.size)
+      return ladder.back_end(left)
+    }
   }
 
   if not use_up(edit unwalked[at].back) { return none }
+  proof one_column_differs(ladder, old unwalked, unwalked, at, unwalked.size)
   ladder.back_end(if columns[at + 1].length > 0 { at + 1 } else { at + 2 })
 }
 

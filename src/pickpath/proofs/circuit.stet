@@ -1,0 +1,148 @@
+// Why Hierholzer's method walks all of a plan's stretches, in one round trip.
+//
+// An even number of stretches meet at each junction, so the picker can only be stuck where the
+// latest loop began. A junction is finished once it has no exits left, so no stretch joins a
+// finished junction to one that was never reached. And the plan is in one piece, so it has none of
+// those.
+part of tour
+
+// `whole` has the plan's stretches, before any is walked.
+spec fn has_stretches_of(plan: Plan, whole: [Unwalked]) -> Bool {
+  whole.size == plan.choices.size and every at, choice in plan.choices {
+    whole[at].aisle == choice.way.crossings()
+      and whole[at].front == choice.gap.front
+      and whole[at].back == choice.gap.back
+  }
+}
+
+// `ending` is the end of the round trip, backward: the finished junctions, and then the one where
+// the latest loop began.
+spec fn is_under_way(
+  ladder: Ladder,
+  whole: [Unwalked],
+  unwalked: [Unwalked],
+  trail: [Spot],
+  finished: [Spot],
+  ending: [Spot],
+) -> Bool {
+  is_on_ladder(ladder, unwalked)
+    and is_part_of(unwalked, whole)
+    and is_junction_path(ladder, trail)
+    and is_junction_path(ladder, ending)
+    and ending.size > 0
+    and (if trail.size == 0 {
+      finished == ending and ending[ending.size - 1] == ladder.depot_spot()
+    } else {
+      finished == ending[..ending.size - 1]
+        and is_odd_only_at(ladder, unwalked, trail[trail.size - 1], ending[ending.size - 1])
+    })
+    and path_length(ladder, trail)
+        + path_length(ladder, ending)
+        + unwalked_length(ladder, unwalked, unwalked.size)
+      == unwalked_length(ladder, whole, whole.size)
+    and (every spot in finished { exits(ladder, unwalked, spot.column, spot.depth) == 0 })
+    and is_untouched_elsewhere(ladder, whole, unwalked, trail, finished)
+    and every at in 0..whole.size {
+      unwalked[at].aisle == whole[at].aisle or walks_in(trail, at) or walks_in(ending, at)
+    }
+}
+
+spec fn is_junction_path(ladder: Ladder, path: [Spot]) -> Bool {
+  is_path(ladder, path)
+    and (path.size == 0 or path[0] == ladder.depot_spot())
+    and every spot in path { is_junction(ladder, spot) }
+}
+
+spec fn is_odd_only_at(ladder: Ladder, unwalked: [Unwalked], one: Spot, other: Spot) -> Bool {
+  every spot: Spot {
+    if is_junction(ladder, spot) {
+      (exits(ladder, unwalked, spot.column, spot.depth) % 2 == 1)
+        == ((spot == one) != (spot == other))
+    }
+  }
+}
+
+spec fn is_untouched_elsewhere(
+  ladder: Ladder,
+  whole: [Unwalked],
+  unwalked: [Unwalked],
+  trail: [Spot],
+  finished: [Spot],
+) -> Bool {
+  every spot: Spot {
+    if is_junction(ladder, spot) and not trail.has(spot) and not finished.has(spot) {
+      exits(ladder, unwalked, spot.column, spot.depth)
+        == exits(ladder, whole, spot.column, spot.depth)
+    }
+  }
+}
+
+proof fn starts_well(ladder: Ladder, plan: Plan, whole: [Unwalked]) {
+  spec depot = ladder.depot_spot()
+
+  require is_well_formed(ladder), is_plan_for(ladder, plan), has_stretches_of(plan, whole)
+
+  claim is_under_way(ladder, whole, whole, [depot], [], [depot])
+
+  prove every at in 0..whole.size {
+    back_times(ladder, whole, at) == whole[at].back
+      and (length_of(ladder, at) > 0 or whole[at].aisle == 0)
+  } by {
+    prove is_choice_for(ladder, plan.choices, at)
+  }
+
+  prove every spot: Spot {
+    if is_junction(ladder, spot) { exits(ladder, whole, spot.column, spot.depth) % 2 == 0 }
+  } by {
+    prove is_choice_for(ladder, plan.choices, spot.column)
+  }
+}
+
+proof fn goes_on(
+  ladder: Ladder,
+  whole: [Unwalked],
+  before: [Unwalked],
+  after: [Unwalked],
+  trail: [Spot],
+  finished: [Spot],
+  ending: [Spot],
+  next: Spot,
+) {
+  require trail.size > 0, is_under_way(ladder, whole, before, trail, finished, ending)
+  require is_one_less(ladder, before, after, trail[trail.size - 1], next)
+  claim is_under_way(ladder, whole, after, trail + [next], finished, ending)
+
+  paths.one_spot_further(ladder, trail, next)
+  prove is_odd_only_at(ladder, after, next, ending[ending.size - 1])
+  prove every spot in finished { exits(ladder, after, spot.column, spot.depth) == 0 }
+  prove is_untouched_elsewhere(ladder, whole, after, trail + [next], finished)
+}
+
+// `trail` is what's left of it without the junction where the picker is stuck.
+proof fn backs_up(
+  ladder: Ladder,
+  whole: [Unwalked],
+  unwalked: [Unwalked],
+  trail: [Spot],
+  finished: [Spot],
+  ending: [Spot],
+  stuck: Spot,
+) {
+  spec longer = ending + trail[max(trail.size - 1, 0)..]
+
+  require is_under_way(ladder, whole, unwalked, trail + [stuck], finished, ending)
+  require exits(ladder, unwalked, stuck.column, stuck.depth) == 0
+
+  claim is_under_way(ladder, whole, unwalked, trail, finished + [stuck], longer)
+
+  prove is_junction(ladder, stuck)
+  prove stuck == ending[ending.size - 1]
+  prove ending == finished + [stuck]
+  prove is_untouched_elsewhere(ladder, whole, unwalked, trail, finished + [stuck])
+  if trail.last() is some(previous) {
+    prove longer == ending + [previous]
+    paths.one_spot_further(ladder, trail, stuck)
+    paths.one_spot_further(ladder, ending, previous)
+    prove is_odd_only_at(ladder, unwalked, previous, previous)
+  }
+}
