@@ -1,5 +1,5 @@
 // Puts the stretches that a plan chose into the order in which they're walked.
-part proofs/circuit, proofs/exits, proofs/one_piece
+part proofs/circuit, proofs/dips, proofs/exits, proofs/one_piece
 
 import ./ladder { Ladder, Spot }
 import ./layout { Length }
@@ -10,6 +10,7 @@ import ./proofs/paths {
 import ./proofs/shapes { is_well_formed }
 import ./proofs/trips { across, length_of }
 import ./route { Point, Stop }
+import ./rules { apart }
 import ./sweep { Plan, gap_before, is_choice_for, is_plan_for }
 
 // Where the picker turns or collects something. `picks` are the ladder's own, and sorted.
@@ -58,35 +59,92 @@ fn point_at(ladder: Ladder, spot: Spot) -> Point {
 // Every junction and pick that's passed, from the depot back to the depot.
 fn spots_in_order(ladder: Ladder, plan: Plan) -> List<Spot> {
   proved require is_well_formed(ladder), is_plan_for(ladder, plan)
+  claim never panics
+  claim is_path_of(ladder, plan, result)
 
+  junctions = junctions_in_order(ladder, plan)
   var path: List<Spot> = [ladder.depot_spot()], seen = Set<Spot>()
-  for junction in junctions_in_order(ladder, plan) {
+  proof no_dips_yet(ladder, plan, plan.choices.size)
+  for at, junction in junctions {
+    invariant follows(ladder, plan, junctions[..at], path)
+    invariant every spot: Spot { seen.has(spot) == junctions[..at].has(spot) }
+
+    spec before = path
     walk_to(ladder, edit path, junction)
+    spec arrived = path
 
     // A dip is made the first time that its end of the aisle is reached.
-    if seen.has(junction) { continue }
-    seen.add(junction)
-    :dips(from_front, from_back) = plan.choices[junction.column].way else continue
-    depth = if junction.depth == 0 { from_front } else { junction.depth - from_back }
-    walk_to(ladder, edit path, Spot { ..junction, depth })
-    walk_to(ladder, edit path, junction)
+    if seen.add(junction) { make_dip(ladder, plan, edit path, junction) }
+    prove junctions[..at + 1] == junctions[..at] + [junction]
+    proof one_more_junction(ladder, plan, junctions[..at], junction, before, arrived, path)
+  }
+
+  prove junctions[..junctions.size] == junctions
+  proof every_dip_is_made(ladder, plan, junctions, plan.choices.size)
+  prove every at in 0..ladder.columns.size {
+    passes_stops(ladder, path, at, 0, length_of(ladder, at))
+  } by {
+    every_stop_is_passed(ladder, plan, junctions, path, at)
   }
 
   path
 }
 
+// Goes as far into the aisle as the plan says, and comes back to the junction.
+fn make_dip(ladder: Ladder, plan: Plan, edit path: List<Spot>, junction: Spot) {
+  proved require is_well_formed(ladder), is_plan_for(ladder, plan), is_junction(ladder, junction)
+  proved require is_path(ladder, path), path.last() == junction
+  claim never panics
+  claim (old path).is_prefix_of(path), is_path(ladder, path), path.last() == junction
+  claim path_length(ladder, path)
+    == path_length(ladder, old path) + 2 * apart(junction.depth, turn_of(plan, junction))
+  claim has_dipped(ladder, plan, path, junction)
+
+  prove is_choice_for(ladder, plan.choices, junction.column)
+  :dips(from_front, from_back) = plan.choices[junction.column].way else return
+  depth = if junction.depth == 0 { from_front } else { junction.depth - from_back }
+  walk_to(ladder, edit path, Spot { ..junction, depth })
+  walk_to(ladder, edit path, junction)
+}
+
 // Adds `to`, after any picks on the way there.
 fn walk_to(ladder: Ladder, edit path: List<Spot>, to: Spot) {
+  proved require is_well_formed(ladder), is_path(ladder, path)
+  proved require path.last() is some(last) and are_joined(ladder, last, to)
+  claim never panics
+  claim is_walk_to(ladder, old path, path, to)
+
   from = path[path.size - 1]
   if from == to { return }
 
   if from.column == to.column {
     (low, high) = (min(from.depth, to.depth), max(from.depth, to.depth))
     var passed = ladder.columns[to.column].marks().filter(depth => low < depth < high)
+    prove shapes.is_rising(passed)
     if to.depth < from.depth { passed.reverse() }
-    for depth in passed { path.push(Spot { ..to, depth }) }
+    prove every depth in passed { low < depth < high }
+    prove every at in 1..passed.size {
+      apart(from.depth, passed[at - 1]) < apart(from.depth, passed[at])
+    }
+
+    prove every depth in ladder.columns[to.column].depths {
+      if low < depth < high { passed.has(depth) }
+    }
+
+    for at, depth in passed {
+      invariant (old path).is_prefix_of(path) and is_path(ladder, path)
+      invariant path[path.size - 1]
+        == if at == 0 { from } else { Spot { ..to, depth: passed[at - 1] } }
+      invariant path_length(ladder, path)
+        == path_length(ladder, old path) + apart(from.depth, path[path.size - 1].depth)
+      invariant every earlier in passed[..at] { comes_to(path, to.column, earlier) }
+
+      proof paths.one_spot_further(ladder, path, Spot { ..to, depth })
+      path.push(Spot { ..to, depth })
+    }
   }
 
+  proof paths.one_spot_further(ladder, path, to)
   path.push(to)
 }
 

@@ -100,3 +100,12 @@ proof fn length_from_start(ladder: Ladder, path: [Spot]) {
     prove path[..path.size - 1][1..] == path[1..][..path.size - 2]
   }
 }
+
+pub proof fn keeps_its_spots(path: [Spot], longer: [Spot]) {
+  require path.is_prefix_of(longer)
+  claim every column: Int {
+    every depth: Int {
+      if comes_to(path, column, depth) { comes_to(longer, column, depth) }
+    }
+  }
+}
