@@ -1,5 +1,5 @@
 // Puts the stretches that a plan chose into the order in which they're walked.
-part proofs/circuit, proofs/dips, proofs/exits, proofs/one_piece
+part proofs/circuit, proofs/dips, proofs/exits, proofs/one_piece, proofs/stops
 
 import ./ladder { Ladder, Spot }
 import ./layout { Length }
@@ -7,28 +7,64 @@ import ./picks { Pick }
 import ./proofs/paths {
   are_joined, comes_to, distance_between, is_move_in, is_path, is_round_trip, path_length, walks_in,
 }
-import ./proofs/shapes { is_well_formed }
-import ./proofs/trips { across, length_of }
+import ./proofs/shapes { column_of, has_every_pick, is_well_formed }
+import ./proofs/trips { across, is_in_order, is_spot, length_of }
 import ./route { Point, Stop }
 import ./rules { apart }
 import ./sweep { Plan, gap_before, is_choice_for, is_plan_for }
 
 // Where the picker turns or collects something. `picks` are the ladder's own, and sorted.
 internal fn stops_in_order(ladder: Ladder, plan: Plan, picks: [Pick]) -> List<Stop> {
-  proved require is_well_formed(ladder), is_plan_for(ladder, plan)
+  proved require is_well_formed(ladder), is_plan_for(ladder, plan), has_every_pick(ladder, picks)
+  claim never panics
+  claim is_tour(ladder, picks, result, plan.length)
 
   var waiting = picks.group_by(pick => (pick.aisle, pick.depth.units)), stops = List<Stop>()
   path = spots_in_order(ladder, plan)
   for at, spot in path {
+    invariant is_shortcut(ladder, path, at, spots_of(ladder, stops))
+    invariant every stop in stops { is_stop_on(ladder, stop) }
+    invariant stops.size == 0 or at < path.size or stops[stops.size - 1].point is :depot
+    invariant stops.size <= at
+    invariant accounts_for(picks, waiting, stops.flat_map(stop => stop.picks))
+    invariant every pick in picks {
+      if comes_to(path[..at], column_of(ladder, pick.aisle), pick.depth.units) {
+        not is_waiting(waiting, pick)
+      }
+    }
+
+    spec kept = spots_of(ladder, stops)
+    spec was_waiting = waiting
     collected = if ladder.columns[spot.column].aisle is some(aisle) {
       waiting.swap_remove((aisle, spot.depth)) else []
     } else {
       []
     }
 
+    prove accounts_for(picks, waiting, stops.flat_map(stop => stop.picks) + collected)
+    prove every pick in collected { is_at(ladder, pick, spot) }
+    prove every pick in picks {
+      is_waiting(waiting, pick) == (is_waiting(was_waiting, pick) and not is_at(ladder, pick, spot))
+    }
+
     if not collected.is_empty() or is_turn_or_end(path, at) {
       stops.push(Stop { point: point_at(ladder, spot), picks: collected })
+      prove spots_of(ladder, stops) == kept + [spot]
+      proof stops_here(ladder, path, at, kept)
+    } else {
+      proof walks_past(ladder, path, at, kept)
     }
+  }
+
+  prove every pick in picks { not is_waiting(waiting, pick) } by {
+    prove passes_stops(
+      ladder,
+      path,
+      column_of(ladder, pick.aisle),
+      0,
+      length_of(ladder, column_of(ladder, pick.aisle)),
+    )
+    prove comes_to(path, column_of(ladder, pick.aisle), pick.depth.units)
   }
 
   stops
@@ -50,6 +86,11 @@ fn heading(from: Spot, to: Spot) -> Heading {
 }
 
 fn point_at(ladder: Ladder, spot: Spot) -> Point {
+  proved require is_well_formed(ladder), is_spot(ladder, spot)
+  claim never panics
+  claim spot_at(ladder, result) == spot, (result is :depot) == (spot == ladder.depot_spot())
+  claim if result is :in_aisle(aisle, _) { has_aisle(ladder, aisle) }
+
   if spot == ladder.depot_spot() { return :depot }
 
   aisle = ladder.columns[spot.column].aisle else panic("only the depot's column has no aisle")
