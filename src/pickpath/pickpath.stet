@@ -9,6 +9,7 @@ pub module
 import ./ladder { Ladder }
 import ./layout
 import ./picks { check_picks }
+import ./proofs/checks
 import ./proofs/routes
 import ./route
 import ./rules
@@ -31,6 +32,10 @@ pub fn show(length: Length) -> Text { layout.show(length) }
 
 // Fails with a PickError if a pick isn't in the warehouse. README.md gives the rule for ties.
 pub fn shortest_route(layout: Layout, picks: [Pick]) -> Route fails PickError {
+  // Every call ends, with a route or a PickError.
+  claim never panics
+  claim terminates
+
   // It refuses a list exactly when one of the picks isn't in the warehouse.
   claim succeeds == every pick in picks { rules.is_in_warehouse(layout, pick.aisle, pick.depth) }
 
@@ -38,7 +43,6 @@ pub fn shortest_route(layout: Layout, picks: [Pick]) -> Route fails PickError {
   claim if fails error { rules.is_right_refusal(layout, picks, error) }
 
   // The route is a round trip that keeps to the corridors and collects each pick, at its place.
-  // - This holds because it's checked on every call.
   claim if succeeds { rules.is_route(layout, picks, result.steps) }
 
   // The steps add up to the length.
@@ -82,6 +86,7 @@ fn route_for_sorted(layout: Layout, sorted_picks: [Pick]) -> Route {
   ladder = Ladder.new(layout, sorted_picks)
   plan = sweep.shortest_plan(ladder)
   stops = tour.stops_in_order(ladder, plan, sorted_picks)
+  proof checks.tour_is_route(layout, sorted_picks, ladder, stops, plan.length)
   route = Route.through(layout, stops, sorted_picks) else panic("a plan's stops make a route")
   if route.length.units != plan.length { panic("a route is as long as its plan") }
 

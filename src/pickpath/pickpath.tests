@@ -114,7 +114,6 @@ test "the order of the list makes no difference" (seed: u64) {
     == shortest_route(problem.layout(), problem.picks)
 }
 
-// The proofs are about the routes that are returned. This checks that one always is.
 test "hundreds of picks get a route, whether they're crowded or far apart" (seed: u64) {
   for (max_aisles, scale) in [(30, 4), (30, 100), (400, 20)] {
     problem = random_problem(seed, max_aisles, max_picks: 600, scale)

@@ -1,6 +1,7 @@
 // A route, as the straight steps that a picker takes.
 import ./layout { Aisle, Layout, Length }
 import ./picks { Pick }
+import ./proofs/checks { can_step_to, length_up_to, make_a_route, point_before, step_length }
 import ./rules
 
 pub type Point = depot | in_aisle(aisle: Int, depth: Length)
@@ -17,14 +18,25 @@ internal data Stop { point: Point, picks: List<Pick> }
 // Joins up the stops, starting from the depot. Returns none unless that's a round trip which keeps
 // to the corridors and collects exactly these picks, so whatever chose the stops isn't trusted.
 internal fn Route.through(layout: Layout, stops: [Stop], picks: [Pick]) -> Route? {
+  spec total = length_up_to(layout, stops, stops.size)
+
+  proved require total <= Int.max_value()
+  claim never panics
+  claim if make_a_route(layout, stops, picks) {
+    result is some(route) and route.length.units == total
+  }
+
   claim if result is some(route) {
     rules.is_route(layout, picks, route.steps) and route.length.units == rules.distance(route.steps)
   }
 
   var steps = List<Step>(), length: Length = 0, from = Point.depot
-  for stop in stops {
+  for at, stop in stops {
     invariant rules.is_walk(layout, steps) and from == rules.end_of(steps)
+    invariant from == point_before(stops, at) and length.units == length_up_to(layout, stops, at)
+    invariant steps.flat_map(step => step.picks) == stops[..at].flat_map(done => done.picks)
 
+    proof checks.length_only_grows(layout, stops, at + 1, stops.size)
     step = try step_to(layout, from, stop)
     length += step.length
     steps.push(step)
@@ -37,9 +49,13 @@ internal fn Route.through(layout: Layout, stops: [Stop], picks: [Pick]) -> Route
 }
 
 fn step_to(layout: Layout, from: Point, stop: Stop) -> Step? {
+  claim never panics
+  claim if can_step_to(layout, from, stop) { result is not none }
   claim if result is some(step) {
     step.from == from
       and step.to == stop.point
+      and step.picks == stop.picks
+      and step.length.units == step_length(layout, from, stop.point)
       and rules.keeps_to_corridor(layout, step)
       and rules.reaches_its_picks(layout, step)
   }
