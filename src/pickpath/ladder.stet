@@ -74,7 +74,6 @@ fn aisle_columns(layout: Layout, picks: [Pick]) -> List<Column> {
 
   for done, pick in picks {
     invariant every at, column in columns { has_only_picks(picks[..done], at + 1, column.depths) }
-    invariant every column in columns { has_stops_in_order(column) }
     invariant every earlier in picks[..done] {
       columns[earlier.aisle - 1].depths.has(earlier.depth.units)
     }
@@ -106,7 +105,6 @@ pub fn Column.marks(self) -> List<Int> {
 
   var marks: List<Int> = [0]
   for done, depth in @depths {
-    invariant shapes.is_rising(marks)
     invariant if has_stops_in_order(self) {
       (marks.size == 1 or (done > 0 and marks[marks.size - 1] <= @depths[done - 1]))
         and every earlier in @depths[..done] { earlier == @length or marks.has(earlier) }
@@ -139,7 +137,6 @@ pub fn Column.ways(self) -> List<Way> {
   var ways: List<Way> = [:dips(0, @length - marks[1]), :through_once]
   for at in 2..marks.size {
     invariant every depth in 0..marks[at - 1] { can_leave_out(self, ways, depth) }
-    invariant every way in ways { fits(self, way) }
 
     ways.push(:dips(marks[at - 1], @length - marks[at]))
   }

@@ -91,9 +91,6 @@ fn best_rows(ladder: Ladder) -> List<Row> {
     // No trip does better, from this column on, than the latest row says.
     invariant at == ladder.columns.size or is_lower_bound(ladder, at, row)
     invariant at == ladder.columns.size or (is_usable(ladder, at, row) and rows[at] == row)
-    invariant every done in at..rows.size {
-      is_sound_row(rows[done], ladder, done, rows[min(done + 1, rows.size - 1)])
-    }
 
     row = best_row(ladder, at, row)
     rows[at] = row

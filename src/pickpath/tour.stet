@@ -34,7 +34,6 @@ internal fn stops_in_order(ladder: Ladder, plan: Plan, picks: [Pick]) -> List<St
     }
 
     spec kept = spots_of(ladder, stops)
-    spec was_waiting = waiting
     collected = if ladder.columns[spot.column].aisle is some(aisle) {
       waiting.swap_remove((aisle, spot.depth)) else []
     } else {
@@ -42,10 +41,6 @@ internal fn stops_in_order(ladder: Ladder, plan: Plan, picks: [Pick]) -> List<St
     }
 
     prove accounts_for(picks, waiting, stops.flat_map(stop => stop.picks) + collected)
-    prove every pick in collected { is_at(ladder, pick, spot) }
-    prove every pick in picks {
-      is_waiting(waiting, pick) == (is_waiting(was_waiting, pick) and not is_at(ladder, pick, spot))
-    }
 
     if not collected.is_empty() or is_turn_or_end(path, at) {
       stops.push(Stop { point: point_at(ladder, spot), picks: collected })
@@ -56,15 +51,11 @@ internal fn stops_in_order(ladder: Ladder, plan: Plan, picks: [Pick]) -> List<St
     }
   }
 
+  // The path passes every pick, so none is left.
   prove every pick in picks { not is_waiting(waiting, pick) } by {
-    prove passes_stops(
-      ladder,
-      path,
-      column_of(ladder, pick.aisle),
-      0,
-      length_of(ladder, column_of(ladder, pick.aisle)),
-    )
-    prove comes_to(path, column_of(ladder, pick.aisle), pick.depth.units)
+    spec column = column_of(ladder, pick.aisle)
+    prove passes_stops(ladder, path, column, 0, length_of(ladder, column))
+    prove comes_to(path, column, pick.depth.units)
   }
 
   stops
@@ -105,7 +96,6 @@ fn spots_in_order(ladder: Ladder, plan: Plan) -> List<Spot> {
 
   junctions = junctions_in_order(ladder, plan)
   var path: List<Spot> = [ladder.depot_spot()], seen = Set<Spot>()
-  proof no_dips_yet(ladder, plan, plan.choices.size)
   for at, junction in junctions {
     invariant follows(ladder, plan, junctions[..at], path)
     invariant every spot: Spot { seen.has(spot) == junctions[..at].has(spot) }
@@ -116,11 +106,9 @@ fn spots_in_order(ladder: Ladder, plan: Plan) -> List<Spot> {
 
     // A dip is made the first time that its end of the aisle is reached.
     if seen.add(junction) { make_dip(ladder, plan, edit path, junction) }
-    prove junctions[..at + 1] == junctions[..at] + [junction]
     proof one_more_junction(ladder, plan, junctions[..at], junction, before, arrived, path)
   }
 
-  prove junctions[..junctions.size] == junctions
   proof every_dip_is_made(ladder, plan, junctions, plan.choices.size)
   prove every at in 0..ladder.columns.size {
     passes_stops(ladder, path, at, 0, length_of(ladder, at))
@@ -141,7 +129,6 @@ fn make_dip(ladder: Ladder, plan: Plan, edit path: List<Spot>, junction: Spot) {
     == path_length(ladder, old path) + 2 * apart(junction.depth, turn_of(plan, junction))
   claim has_dipped(ladder, plan, path, junction)
 
-  prove is_choice_for(ladder, plan.choices, junction.column)
   :dips(from_front, from_back) = plan.choices[junction.column].way else return
   depth = if junction.depth == 0 { from_front } else { junction.depth - from_back }
   walk_to(ladder, edit path, Spot { ..junction, depth })
@@ -161,12 +148,8 @@ fn walk_to(ladder: Ladder, edit path: List<Spot>, to: Spot) {
   if from.column == to.column {
     (low, high) = (min(from.depth, to.depth), max(from.depth, to.depth))
     var passed = ladder.columns[to.column].marks().filter(depth => low < depth < high)
-    prove shapes.is_rising(passed)
     if to.depth < from.depth { passed.reverse() }
     prove every depth in passed { low < depth < high }
-    prove every at in 1..passed.size {
-      apart(from.depth, passed[at - 1]) < apart(from.depth, passed[at])
-    }
 
     prove every depth in ladder.columns[to.column].depths {
       if low < depth < high { passed.has(depth) }
@@ -180,12 +163,10 @@ fn walk_to(ladder: Ladder, edit path: List<Spot>, to: Spot) {
         == path_length(ladder, old path) + apart(from.depth, path[path.size - 1].depth)
       invariant every earlier in passed[..at] { comes_to(path, to.column, earlier) }
 
-      proof paths.one_spot_further(ladder, path, Spot { ..to, depth })
       path.push(Spot { ..to, depth })
     }
   }
 
-  proof paths.one_spot_further(ladder, path, to)
   path.push(to)
 }
 

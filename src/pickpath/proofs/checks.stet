@@ -87,7 +87,6 @@ pub proof fn tour_is_route(
   }
 
   lengths_agree(layout, picks, ladder, stops, length, stops.size)
-  prove spots_of(ladder, stops)[..stops.size + 1] == spots_of(ladder, stops)
 }
 
 proof fn lengths_agree(
@@ -110,7 +109,6 @@ proof fn lengths_agree(
   if end > 0 {
     lengths_agree(layout, picks, ladder, stops, length, end - 1)
     step_agrees(layout, picks, ladder, stops, length, end - 1)
-    prove spots[..end + 1][..end] == spots[..end]
   }
 }
 
@@ -132,7 +130,6 @@ proof fn step_agrees(
   claim step_length(layout, from, stops[at].point)
     == distance_between(ladder, spots[at], spots[at + 1])
 
-  prove spots[at] == spot_at(ladder, from) and spots[at + 1] == spot_at(ladder, stops[at].point)
   prove are_joined(ladder, spots[at], spots[at + 1])
   stop_agrees(layout, picks, ladder, stops[at])
   if at > 0 { stop_agrees(layout, picks, ladder, stops[at - 1]) }

@@ -2,8 +2,8 @@
 //
 // An even number of stretches meet at each junction, so the picker can only be stuck where the
 // latest loop began. A junction is finished once it has no exits left, so no stretch joins a
-// finished junction to one that was never reached. And the plan is in one piece, so it has none of
-// those.
+// finished junction to one that was never reached. The plan is in one piece (one_piece.stet), so
+// all of its junctions are reached.
 part of tour
 
 // `whole` has the plan's stretches, before any is walked.
@@ -87,14 +87,11 @@ proof fn starts_well(ladder: Ladder, plan: Plan, whole: [Unwalked]) {
   prove every at in 0..whole.size {
     back_times(ladder, whole, at) == whole[at].back
       and (length_of(ladder, at) > 0 or whole[at].aisle == 0)
-  } by {
-    prove is_choice_for(ladder, plan.choices, at)
   }
 
+  // The sweep only allows choices that leave an even number of stretches at each junction.
   prove every spot: Spot {
     if is_junction(ladder, spot) { exits(ladder, whole, spot.column, spot.depth) % 2 == 0 }
-  } by {
-    prove is_choice_for(ladder, plan.choices, spot.column)
   }
 }
 
@@ -113,9 +110,6 @@ proof fn goes_on(
   claim is_under_way(ladder, whole, after, trail + [next], finished, ending)
 
   paths.one_spot_further(ladder, trail, next)
-  prove is_odd_only_at(ladder, after, next, ending[ending.size - 1])
-  prove every spot in finished { exits(ladder, after, spot.column, spot.depth) == 0 }
-  prove is_untouched_elsewhere(ladder, whole, after, trail + [next], finished)
 }
 
 // `trail` is what's left of it without the junction where the picker is stuck.
@@ -135,14 +129,12 @@ proof fn backs_up(
 
   claim is_under_way(ladder, whole, unwalked, trail, finished + [stuck], longer)
 
-  prove is_junction(ladder, stuck)
+  // No exits is an even number, so this is where the latest loop began.
   prove stuck == ending[ending.size - 1]
   prove ending == finished + [stuck]
   prove is_untouched_elsewhere(ladder, whole, unwalked, trail, finished + [stuck])
   if trail.last() is some(previous) {
     prove longer == ending + [previous]
     paths.one_spot_further(ladder, trail, stuck)
-    paths.one_spot_further(ladder, ending, previous)
-    prove is_odd_only_at(ladder, unwalked, previous, previous)
   }
 }

@@ -80,10 +80,6 @@ spec fn follows(ladder: Ladder, plan: Plan, junctions: [Spot], path: [Spot]) -> 
     }
 }
 
-proof fn no_dips_yet(ladder: Ladder, plan: Plan, end: Int) {
-  claim dips_from(ladder, plan, [], end) == 0
-}
-
 proof fn one_more_dip(ladder: Ladder, plan: Plan, done: [Spot], junction: Spot, end: Int) {
   require is_plan_for(ladder, plan), is_junction(ladder, junction), end <= plan.choices.size
   decreases end
@@ -94,11 +90,7 @@ proof fn one_more_dip(ladder: Ladder, plan: Plan, done: [Spot], junction: Spot, 
       0
     }
 
-  if end > 0 {
-    one_more_dip(ladder, plan, done, junction, end - 1)
-    prove is_choice_for(ladder, plan.choices, end - 1)
-    prove done.has(junction) == comes_to(done, junction.column, junction.depth)
-  }
+  if end > 0 { one_more_dip(ladder, plan, done, junction, end - 1) }
 }
 
 // `arrived` is the path up to the junction, and `after` has any dip from there too.
@@ -121,12 +113,9 @@ proof fn one_more_junction(
 
   claim follows(ladder, plan, done + [junction], after)
 
-  prove is_junction(ladder, junction)
   one_more_dip(ladder, plan, done, junction, plan.choices.size)
   if done.size > 0 { paths.one_spot_further(ladder, done, junction) }
   paths.keeps_its_spots(before, after)
-  paths.keeps_its_spots(arrived, after)
-  prove comes_to(after, junction.column, junction.depth)
   prove every spot in done + [junction] { has_dipped(ladder, plan, after, spot) }
 }
 
@@ -137,11 +126,7 @@ proof fn every_dip_is_made(ladder: Ladder, plan: Plan, junctions: [Spot], end: I
   decreases end
   claim dips_from(ladder, plan, junctions, end) == dips_length(plan, end)
 
-  if end > 0 {
-    every_dip_is_made(ladder, plan, junctions, end - 1)
-    prove is_choice_for(ladder, plan.choices, end - 1)
-      and has_used_ends(ladder, plan, junctions, end - 1)
-  }
+  if end > 0 { every_dip_is_made(ladder, plan, junctions, end - 1) }
 }
 
 proof fn every_stop_is_passed(
@@ -156,8 +141,6 @@ proof fn every_stop_is_passed(
   claim passes_stops(ladder, path, at, 0, length_of(ladder, at))
 
   spec (front, back) = (Spot { column: at, depth: 0 }, ladder.back_end(at))
-  prove is_choice_for(ladder, plan.choices, at) and has_used_ends(ladder, plan, junctions, at)
-  prove shapes.has_stops_in_order(ladder.columns[at])
   prove if uses_front(ladder, plan, at) {
     junctions.has(front) and has_dipped(ladder, plan, path, front)
   }

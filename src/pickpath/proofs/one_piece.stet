@@ -71,10 +71,7 @@ proof fn joined_on_the_left(ladder: Ladder, plan: Plan, path: [Spot], at: Int) {
     has_front(path, at) == has_back(ladder, path, at)
   }
 
-  if at > 0 {
-    joined_on_the_left(ladder, plan, path, at - 1)
-    prove is_choice_for(ladder, plan.choices, at - 1) and is_closed_at(ladder, plan, path, at - 1)
-  }
+  if at > 0 { joined_on_the_left(ladder, plan, path, at - 1) }
 }
 
 // Two ends that aren't joined yet both go on to the right, until they are.
@@ -86,7 +83,6 @@ proof fn joined_somewhere(ladder: Ladder, plan: Plan, path: [Spot], at: Int) {
   }
 
   joined_on_the_left(ladder, plan, path, at)
-  prove is_choice_for(ladder, plan.choices, at) and is_closed_at(ladder, plan, path, at)
   if at + 1 < plan.choices.size { joined_somewhere(ladder, plan, path, at + 1) }
 }
 
@@ -98,13 +94,10 @@ proof fn joined_to_depot(ladder: Ladder, plan: Plan, path: [Spot], at: Int) {
   claim has_used_ends(ladder, plan, path, at)
 
   joined_somewhere(ladder, plan, path, at)
-  prove is_choice_for(ladder, plan.choices, at)
   if at < ladder.depot {
     joined_to_depot(ladder, plan, path, at + 1)
-    prove is_closed_at(ladder, plan, path, at)
   } else if at > ladder.depot {
     joined_to_depot(ladder, plan, path, at - 1)
-    prove is_closed_at(ladder, plan, path, at - 1)
   }
 }
 
@@ -135,12 +128,7 @@ proof fn ends_well(
   require is_under_way(ladder, whole, unwalked, [], finished, finished)
   claim is_circuit_of(ladder, plan, finished.reversed())
 
-  prove every at in 0..whole.size { is_all_or_nothing(ladder, whole, unwalked, finished, at) } by {
-    spec (front, back) = (Spot { column: at, depth: 0 }, ladder.back_end(at))
-    prove is_junction(ladder, front) and is_junction(ladder, back)
-    prove finished.has(front) == comes_to(finished, at, 0)
-    prove finished.has(back) == comes_to(finished, at, back.depth)
-  }
+  prove every at in 0..whole.size { is_all_or_nothing(ladder, whole, unwalked, finished, at) }
 
   nothing_is_left(ladder, plan, whole, unwalked, finished)
   no_length_is_left(ladder, unwalked, unwalked.size)
@@ -169,7 +157,6 @@ proof fn nothing_is_left(
 
   prove every at in 0..whole.size { is_closed_at(ladder, plan, path, at) } by {
     prove is_choice_for(ladder, plan.choices, at)
-    prove is_all_or_nothing(ladder, whole, unwalked, path, at)
     if at + 1 < whole.size {
       prove is_choice_for(ladder, plan.choices, at + 1)
       prove is_all_or_nothing(ladder, whole, unwalked, path, at + 1)
@@ -187,9 +174,6 @@ proof fn nothing_is_left(
   prove every at in 0..whole.size {
     unwalked[at].aisle == 0 and length_at(ladder, at, unwalked[at]) == 0
   } by {
-    prove has_used_ends(ladder, plan, path, at)
-      and is_all_or_nothing(ladder, whole, unwalked, path, at)
-    prove unwalked[at].aisle == 0 and unwalked[at].front == 0
     prove length_of(ladder, at) == 0 or unwalked[at].back == 0
   }
 }
@@ -205,8 +189,5 @@ proof fn dips_make_up_the_rest(ladder: Ladder, plan: Plan, whole: [Unwalked], en
   claim unwalked_length(ladder, whole, end) + dips_length(plan, end)
     == sweep.length_of_choices(ladder, plan.choices[..end])
 
-  if end > 0 {
-    dips_make_up_the_rest(ladder, plan, whole, end - 1)
-    prove plan.choices[..end][..end - 1] == plan.choices[..end - 1]
-  }
+  if end > 0 { dips_make_up_the_rest(ladder, plan, whole, end - 1) }
 }

@@ -69,13 +69,6 @@ pub proof fn backward_is_the_same(ladder: Ladder, path: [Spot]) {
   }
 
   length_backward(ladder, path)
-  prove every at in 1..path.size {
-    every column: Int {
-      if is_move_in(path[at - 1], path[at], column) {
-        is_move_in(path.reversed()[path.size - at - 1], path.reversed()[path.size - at], column)
-      }
-    }
-  }
 }
 
 proof fn length_backward(ladder: Ladder, path: [Spot]) {
@@ -95,10 +88,7 @@ proof fn length_from_start(ladder: Ladder, path: [Spot]) {
   claim path_length(ladder, path)
     == distance_between(ladder, path[0], path[1]) + path_length(ladder, path[1..])
 
-  if path.size > 2 {
-    length_from_start(ladder, path[..path.size - 1])
-    prove path[..path.size - 1][1..] == path[1..][..path.size - 2]
-  }
+  if path.size > 2 { length_from_start(ladder, path[..path.size - 1]) }
 }
 
 pub proof fn keeps_its_spots(path: [Spot], longer: [Spot]) {

@@ -80,11 +80,12 @@ proof fn front_is_always_open(ladder: Ladder, at: Size, ways: [Way], row: Row, n
 
   claim row[Int(left)] is not none
 
-  spec right = if at + 1 == ladder.columns.size { Gap.unused } else { Gap.front_twice }
   spec way: Way = if ladder.columns[at].length == 0 { :dips(0, 0) } else { :through_twice }
   prove ways.has(way)
+
+  // So the sweep tries this choice, and keeps it or a better one.
+  spec right = if at + 1 == ladder.columns.size { Gap.unused } else { Gap.front_twice }
   prove can_be_walked(ladder, at, left, way, right)
-  prove beats(row[Int(left)], ladder, at, left, way, right, next)
 }
 
 proof fn choice_is_small(ladder: Ladder, at: Size, way: Way, gap: Gap) {

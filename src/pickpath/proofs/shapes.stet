@@ -1,4 +1,4 @@
-// What the sweep and the tour rely on in a ladder.
+// What the sweep and the tour rely on in a ladder, and `Ladder.new` proves.
 import ../ladder { Column, Ladder, Way }
 import ../layout { max_total_length }
 import ../picks { Pick }

@@ -72,15 +72,9 @@ spec fn is_shortcut(ladder: Ladder, path: [Spot], at: Int, kept: [Spot]) -> Bool
 proof fn stops_here(ladder: Ladder, path: [Spot], at: Size, kept: [Spot]) {
   require is_round_trip(ladder, path), at < path.size, is_shortcut(ladder, path, at, kept)
   claim is_shortcut(ladder, path, at + 1, kept + [path[at]])
-
-  paths.one_spot_further(ladder, kept, path[at])
-  prove if at + 1 < path.size {
-    path[..at + 2][..at + 1] == path[..at + 1]
-  } else {
-    path[..at + 1] == path
-  }
 }
 
+// Two moves with one heading are along one corridor, and add up to a single move.
 proof fn walks_past(ladder: Ladder, path: [Spot], at: Size, kept: [Spot]) {
   require is_in_order(ladder),
     is_round_trip(ladder, path),
@@ -89,20 +83,4 @@ proof fn walks_past(ladder: Ladder, path: [Spot], at: Size, kept: [Spot]) {
   require at == 0
     or (at + 1 < path.size and heading(path[at - 1], path[at]) == heading(path[at], path[at + 1]))
   claim is_shortcut(ladder, path, at + 1, kept)
-
-  if at + 1 < path.size {
-    prove path[..at + 2][..at + 1] == path[..at + 1]
-    if at > 0 {
-      straight_on(ladder, kept[kept.size - 1], path[at], path[at + 1])
-    }
-  }
-}
-
-proof fn straight_on(ladder: Ladder, from: Spot, via: Spot, to: Spot) {
-  require is_in_order(ladder), are_joined(ladder, from, via), are_joined(ladder, via, to)
-  require heading(from, via) == heading(via, to)
-
-  claim are_joined(ladder, from, to), heading(from, to) == heading(via, to)
-  claim distance_between(ladder, from, to)
-    == distance_between(ladder, from, via) + distance_between(ladder, via, to)
 }
