@@ -102,6 +102,18 @@ test "an item's name can't add a line to the route" with scenarios {
   expect_run(two_aisles, "{header}\"a\nb\",1,0", CommandResult { stdout })
 }
 
+test "an item's name can't change the direction of a line, or add one to an error" with scenarios {
+  (row, expected) = each(
+    (
+      "a\u{202e}b\u{200f}c,1,0",
+      CommandResult { stdout: "0  at the depot, pick a\u{fffd}bc\n0  in total\n" },
+    ),
+    ("\"a\nb\",3,0", refusal(`picks: "a\x0ab" is in aisle 3, but the aisles go from 1 to 2`)),
+  )
+
+  expect_run(two_aisles, header + row, expected)
+}
+
 test "a bad layout is refused with the reason" with scenarios {
   (lengths, spacing, message) = each(
     ("[]", "1", "there has to be at least one aisle"),
@@ -109,6 +121,7 @@ test "a bad layout is refused with the reason" with scenarios {
     ("[1, 1]", "-1", "the spacing between aisles 1 and 2 has to be above 0"),
     ("[1, 1]", "[1, 2]", "expected 1 spacing between the aisles, but found 2"),
     ("[1, 1]", "true", `in "spacing": must be a number`),
+    ("[1, 1]", "[1.0001]", `in "spacing": "[0]": must have at most 3 digits after the point`),
     ("[1.0001]", "1", `"aisle_lengths[0]": must have at most 3 digits after the point`),
     ("[1e14, 1]", "1", "the distances add up to more than 100000000000000"),
   )
@@ -161,6 +174,10 @@ test "input that can't be read ends with 2" with scenarios {
     write_file("x", [u8(255)])
     expect run_command("x") == CommandResult { exit_code: 2, stderr: "pickpath: x isn't UTF-8\n" }
     expect run_command("").exit_code == 2
+
+    write_file("layout", two_aisles)
+    expect run_command("layout", input: [u8(255)])
+      == CommandResult { exit_code: 2, stderr: "pickpath: standard input isn't UTF-8\n" }
   })
 }
 

@@ -52,7 +52,11 @@ follow_directions() {
     }
 
     BEGIN { x = depot = 10000; y = 0 }
-    FILENAME == "rows" { split($0, cell, ","); place[cell[1]] = x_of(cell[2]) " " exact(cell[3]); next }
+    FILENAME == "rows" {
+      split($0, cell, ",")
+      place[cell[1]] = x_of(cell[2]) " " exact(cell[3])
+      next
+    }
     $3 == "total" { expect(x == depot && y == 0, "place"); next }
     {
       gsub(",", "")

@@ -5,7 +5,10 @@ set -eu
 echo '{"aisle_lengths": [10], "spacing": 1, "depot": 0}' > layout.json
 
 # This prints more than a pipe holds.
-awk 'BEGIN { print "item,aisle,depth"; for (n = 1; n <= 50000; n++) printf "%099d,1,5\n", n }' > picks
+awk 'BEGIN {
+  print "item,aisle,depth"
+  for (n = 1; n <= 50000; n++) printf "%099d,1,5\n", n
+}' > picks
 
 run() {
   code=0
