@@ -16,7 +16,8 @@
 5. The same layout and items give the same route, however the list is ordered, and ties go the way
    that the README says.
 6. A layout or an item that makes no sense is refused with the reason, and never guessed at.
-7. Hundreds of picks are planned with no wait that I'd notice.
+7. A layout and items that make sense always get a route.
+8. Hundreds of picks are planned with no wait that I'd notice.
 
 ## Other rules that a user would notice
 - A distance with more than three decimal places is refused, and not rounded.
@@ -30,4 +31,6 @@
 - If several picks aren't in the warehouse, the error names the first by aisle, depth and name.
 - The command refuses a layout with an unknown field, a pick list with no header row, and an item
   with a blank name. It ignores other columns of a pick list, and spaces around a cell.
-- The command prints a control character in an item's name as U+FFFD.
+- In a route, the command prints a control character or a text direction override in an item's name
+  as U+FFFD, and leaves out the invisible direction marks. In an error, it escapes a control
+  character, as in `\x0a`.

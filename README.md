@@ -54,7 +54,7 @@ Build it with `stet build`, which writes tmp/main, or `stet release`, which writ
 
 `spacing` may also be a list, with a number for each gap. With no second file, the picks are read
 from standard input. It exits with 1 for a bad layout or pick, 2 for a bad command line or a file
-that can't be read, and 3 if the output couldn't be written.
+that can't be read, and 3 if the output couldn't be written, as when a pipe is closed early.
 
 ## The library
 
@@ -101,27 +101,34 @@ None of that depends on the order of the pick list.
 
 ## What's proved, and what's tested
 
-The claims are on `shortest_route` and `Layout.new`, and src/pickpath/rules.stet says what they mean
-by a route. They cover every call of the library that returns or fails.
+The claims are on `shortest_route`, `Layout.new` and `Layout.evenly_spaced`, and
+src/pickpath/rules.stet says what they mean by a route. They cover every call of those three that
+doesn't run out of memory. Nothing about the command is proved.
 
 **Proved**
-- No route is shorter than the one that's returned. That covers every list of steps along the
-  corridors that starts and ends at the depot and collects the items, however it wanders.
-- The steps add up to exactly the route's length.
-- The same picks in another order give the same route.
-- `Layout.new` accepts exactly the layouts that make sense, and keeps the dimensions that it's
-  given. A pick list is refused exactly when one of its picks isn't in the warehouse.
-
-**Checked on every call,** by a proved check. If one failed, the call would panic and not return a
-wrong route.
+- Each of those calls ends, and never panics. If every pick is in the warehouse, there's a route.
 - The route starts and ends at the depot, and each step keeps to one corridor, so it never cuts
   through shelves.
 - Each item is collected at its own place, as many times as it's listed.
-- The route is as long as the plan that the solver chose. The proof that it's shortest relies on
-  this.
+- No route is shorter than the one that's returned. That covers every list of steps along the
+  corridors that starts and ends at the depot and collects the items, however it wanders.
+- The steps add up to exactly the route's length.
+- A pick list is refused exactly when one of its picks isn't in the warehouse. The error has the
+  first such pick by aisle, depth and name, and the limit that it breaks.
+- The same picks in another order give the same route, or the same error.
+- `Layout.new` and `Layout.evenly_spaced` accept exactly the layouts that make sense, and keep the
+  dimensions that they're given. A refusal's reason is true of the layout.
+
+Each route is also checked before it's returned, and that check is proved to pass.
 
 **Only tested**
-- That those checks pass, and that nothing else panics.
-- That ties follow the rule above, against a search of every way to walk small warehouses.
-- `Layout.evenly_spaced`, which reason a refusal gives, the command's reading and printing, and
-  speed.
+- Which of several shortest routes wins, when each item is collected, and where a step ends. The
+  rule above is compared with a search of every way to walk up to 4 aisles and 6 picks, and with a
+  quicker model of it on up to 150 aisles and 900 picks.
+- Which reason is given for a layout with several faults, the wording of errors, and `show`.
+- The command's reading, printing and exit codes. Tests follow its directions line by line, on
+  random problems and on 100,000 picks, and check each corridor, place, length and item.
+- Speed, against generous time limits.
+
+The longer proofs are in src/pickpath/proofs, and each file begins by saying what it shows.
+`stet doc FILE --code` prints a module without its claims and proof steps.
