@@ -166,6 +166,11 @@ test "a bad pick is refused with the reason" with scenarios {
   expect_run(two_aisles, header + row, refusal("picks: {message}"))
 }
 
+test "a name that can't be seen is blank" with scenarios {
+  name = each("\u{200f}", "\u{200e} \u{61c}", "\u{fe0f}")
+  expect_run(two_aisles, "{header}{name},1,1", refusal("picks: item: can't be blank, on line 2"))
+}
+
 test "input that can't be read ends with 2" with scenarios {
   scenarios.run(main, autostart: false, () => {
     expect run_command("x")
