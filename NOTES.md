@@ -30,7 +30,8 @@
 - A step ends only where the picker turns, collects something or finishes.
 - If several picks aren't in the warehouse, the error names the first by aisle, depth and name.
 - The command refuses a layout with an unknown field, a pick list with no header row, and an item
-  with a blank name. It ignores other columns of a pick list, and spaces around a cell.
+  with a blank name, which is one that has only spaces and invisible characters.
+- The command ignores other columns of a pick list, and spaces around a cell.
 - In a route, the command prints a control character or a text direction override in an item's name
   as U+FFFD, and leaves out the invisible direction marks. In an error, it escapes a control
   character, as in `\x0a`.

@@ -1,12 +1,11 @@
 // Reads the command's two files: a layout in JSON, and a pick list in CSV.
 import csv
 import json { Json }
+import ./names { ItemName }
 import ./pickpath/pickpath { Layout, Length, Pick }
 
 // `spacing` is one number for every gap, or a list with a number for each.
 data LayoutFile is Json { aisle_lengths: List<Length>, spacing: json.RawJson, depot: Length }
-
-type ItemName = Text where not it.is_blank(), "can't be blank"
 
 data PickRow { item: ItemName, aisle: Int, depth: Length }
 PickRow is csv.Csv
