@@ -114,6 +114,19 @@ test "an item's name can't change the direction of a line, or add one to an erro
   expect_run(two_aisles, header + row, expected)
 }
 
+test "an item with a comma in its name doesn't read as two" with scenarios {
+  (rows, items) = each(
+    ("bolts,1,0\nnuts,1,0", `bolts, nuts`),
+    (`"bolts, nuts",1,0`, `"bolts, nuts"`),
+    (`"2"" nails, steel",1,0`, `"2"" nails, steel"`),
+    (`"2"" nails",1,0`, `2" nails`),
+    (`"""O"" rings",1,0`, `"""O"" rings"`),
+  )
+
+  stdout = "0  at the depot, pick {items}\n0  in total\n"
+  expect_run(two_aisles, header + rows, CommandResult { stdout })
+}
+
 test "a bad layout is refused with the reason" with scenarios {
   (lengths, spacing, message) = each(
     ("[]", "1", "there has to be at least one aisle"),
