@@ -56,6 +56,9 @@ Build it with `stet build`, which writes tmp/main, or `stet release`, which writ
 from standard input. It exits with 1 for a bad layout or pick, 2 for a bad command line or a file
 that can't be read, and 3 if the output couldn't be written, as when a pipe is closed early.
 
+An item whose name has a comma, or begins with a quote, is printed in quotes, with its own quotes
+doubled. So `pick "bolts, hex", nuts` is two items.
+
 ## The library
 
 The library is the folder src/pickpath, which does no input or output. Copy it into your project,

@@ -1,5 +1,6 @@
 // Writes a route out for a person to follow.
 import unicode
+import ./names { quote_if_needed }
 import ./pickpath/pickpath { Route, Step, show }
 
 // A line for each step, with its length, and then the route's length.
@@ -13,7 +14,7 @@ pub fn describe(route: Route) -> Text {
 fn instruction(step: Step) -> Text {
   walk = if step.from == step.to { "at the depot" } else { "along {corridor(step)} to {end(step)}" }
   if step.picks.is_empty() { return walk }
-  "{walk}, pick {step.picks.map(pick => pick.item).join(", ")}"
+  "{walk}, pick {step.picks.map(pick => quote_if_needed(pick.item)).join(", ")}"
 }
 
 fn corridor(step: Step) -> Text {
