@@ -57,6 +57,12 @@ test "each gap may have its own spacing, and the columns may be in any order" wi
   )
 }
 
+test "spaces around a quoted cell or an empty one are ignored" with scenarios {
+  rows = each(`1, "bolts, hex" , 0`, "1,\"bolts, hex\",0\n , , ")
+  stdout = "0  at the depot, pick \"bolts, hex\"\n0  in total\n"
+  expect_run(two_aisles, "aisle, item, depth\n{rows}", CommandResult { stdout })
+}
+
 // Writes a problem's files, with one number for the spacing if that will do, and runs the command.
 fn directions_for(problem: Problem) -> Text {
   first = problem.spacings.first() else Length(1)
