@@ -1,3 +1,4 @@
+import random
 import unicode
 import ./directions
 import ./pickpath/pickpath { shortest_route }
@@ -23,4 +24,38 @@ test "every name that's accepted leaves something to read in the route" {
   for name in names {
     expect not name.is_blank() and not name.chars.all(char => unicode.is_default_ignorable(char))
   }
+}
+
+// Writes a line of CSV, with or without spaces around each cell and quotes that it doesn't need.
+fn write_row(edit rng: random.Rng, cells: [Text]) -> Text {
+  padding = ["", "", " ", " \t "]
+  var written = List<Text>()
+  for cell in cells {
+    is_quoted = cell.has(',') or cell.has('"') or cell.has('\n') or rng.below(3) == 0
+    text = if is_quoted { "\"{cell.replace(`"`, `""`)}\"" } else { cell }
+    written.push("{padding[rng.below(4)]}{text}{padding[rng.below(4)]}")
+  }
+
+  written.join(",") + ["\n", "\r\n"][rng.below(2)]
+}
+
+test "a pick list reads back the same, however it's written" (seed: u64) {
+  var rng = random.new(seed), picks = List<Pick>()
+  var rows: List<List<Text>> = [["item", "aisle", "depth", "note"]]
+  words = ["nuts", "bolts, hex", `2" nails`, `"O" rings`, "#8 screws", "two\nlines", "釘"]
+  for _ in 0..rng.below(8) {
+    (item, note) = (words[rng.below(words.size)], words[rng.below(words.size)])
+    pick = Pick { aisle: 1 + rng.below(9), depth: Length.units(rng.below(20_000)), item }
+    for _ in 0..=rng.below(2) {
+      picks.push(pick)
+      rows.push([item, "{pick.aisle}", "{pick.depth}", note])
+    }
+
+    if rng.below(4) == 0 { rows.push(["", "", "", ""]) }
+  }
+
+  var columns = [0, 1, 2, 3], text: Text = ["", "\u{feff}"][rng.below(2)]
+  rng.shuffle(edit columns)
+  for row in rows { text.add(write_row(edit rng, columns.map(at => row[at]))) }
+  expect parse_picks(text) == picks
 }
