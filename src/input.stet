@@ -28,6 +28,24 @@ pub fn parse_layout(text: Str) -> Layout {
 }
 
 pub fn parse_picks(text: Str) -> List<Pick> {
-  rows = csv.decode<PickRow>(text, ',', csv.RecordOptions { trim_cells: true })
-  rows.map(row => Pick { aisle: row.aisle, depth: row.depth, item: row.item })
+  strict_text = csv.repair(text, ',', csv.Leniency { trim_around_quotes: true })
+  var reader = csv.named_reader(strict_text, ','), picks = List<Pick>()
+  reader.rename_columns(name => name.trim())
+  check_header(reader)
+
+  // csv.decode would skip a row of empty cells, but not if they had spaces in them.
+  while reader.next() {
+    if reader.row.all(cell => cell.trim().is_empty()) { continue }
+    row = reader.decode<PickRow>(csv.RecordOptions { trim_cells: true })
+    picks.push(Pick { aisle: row.aisle, depth: row.depth, item: row.item })
+  }
+
+  picks
+}
+
+// Decodes the header alone, on its own line, so that a missing column is refused even with no rows.
+fn check_header(reader: csv.Reader) {
+  var header = "\n".repeat(reader.line - 1)
+  csv.add_exact_row(edit header, reader.names, ',')
+  _ = csv.decode<PickRow>(header, ',')
 }

@@ -168,6 +168,7 @@ test "a pick list has to begin with a header that names each column once" with s
     ("nuts,1,2\ntape,2,3\n", "item: {missing} (no field matches 'nuts' or '1' or '2')"),
     ("item,aisle\nnuts,1\n", "depth: {missing}"),
     ("item,aisle,depth,depth\nnuts,1,2,3\n", "two columns have the same name"),
+    ("depth, item, aisle, depth\n", "two columns have the same name"),
   )
 
   expect_run(two_aisles, picks, refusal("picks: {message}, on line 1"))
@@ -179,6 +180,8 @@ test "a bad pick is refused with the reason" with scenarios {
     ("nuts,2,10.5", `"nuts" is at depth 10.5, but aisle 2 goes from 0 to 10`),
     ("nuts,2,1.0001", "depth: must be a number with at most 3 decimal places, on line 2"),
     ("nuts,2", "a row has a different number of cells than the header, on line 2"),
+    (` "nuts,2,1`, "a quote isn't closed, on line 2"),
+    (" , , \n , , 1", "item: can't be blank, on line 3"),
     (" ,2,1", "item: can't be blank, on line 2"),
   )
 
