@@ -12,7 +12,7 @@ awk 'BEGIN {
 
 run() {
   code=0
-  "$PROGRAM" layout.json picks 2> message || code=$?
+  "$PROGRAM" "$@" 2> message || code=$?
   echo "$code" > code
 }
 
@@ -24,10 +24,13 @@ expect_lost() {
   fi
 }
 
-run | head -c 1 > /dev/null
+run layout.json picks | head -c 1 > /dev/null
 expect_lost "a reader that stops early"
 
 if [ -c /dev/full ]; then
-  run > /dev/full
+  run layout.json picks > /dev/full
   expect_lost "a full disk"
+
+  run --help > /dev/full
+  expect_lost "a full disk and --help"
 fi
