@@ -38,8 +38,18 @@ fn report_error(exit_code: u8, message: Str) -> u8 {
   io.report(exit_code, "pickpath: {system.unquoted_line(message)}")
 }
 
+// Returns the exit code.
+fn print_output(output: Str) -> u8 {
+  io.write_stdout(output) catch e { return report_error(3, "output was lost: {e}") }
+  0
+}
+
 fn main() -> u8 {
-  options = cli.read<Options>("pickpath") catch e { return cli.report(e) }
+  options = cli.read<Options>("pickpath", prints_help: false) catch e {
+    if e.reason is :help { return print_output(e.help.map(line => "{line}\n").join("")) }
+    return cli.report(e)
+  }
+
   output = run(options) catch failure {
     return match failure {
       :invalid(message) => report_error(1, message)
@@ -47,6 +57,5 @@ fn main() -> u8 {
     }
   }
 
-  io.write_stdout(output) catch e { return report_error(3, "output was lost: {e}") }
-  0
+  print_output(output)
 }

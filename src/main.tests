@@ -193,6 +193,20 @@ test "a name that can't be seen is blank" with scenarios {
   expect_run(two_aisles, "{header}{name},1,1", refusal("picks: item: can't be blank, on line 2"))
 }
 
+test "the help says what the two files are" with scenarios {
+  expected = [
+    "usage: pickpath LAYOUT [PICKS]",
+    "Prints the shortest round trip through a list of picks, and its length.",
+    `  LAYOUT  JSON, as in {"aisle_lengths": [20, 20], "spacing": 3, "depot": 0}`,
+    "  PICKS   CSV with the columns item, aisle and depth, or else standard input",
+    "  -h, --help\n",
+  ]
+
+  scenarios.run(main, autostart: false, () => {
+    expect run_command(each("-h", "--help")) == CommandResult { stdout: expected.join("\n") }
+  })
+}
+
 test "input that can't be read ends with 2" with scenarios {
   scenarios.run(main, autostart: false, () => {
     expect run_command("x")
