@@ -88,7 +88,6 @@ pub fn Layout.new(aisle_lengths: [Length], spacings: [Length], depot: Length) ->
     invariant aisles.sum(aisle => aisle.length.units)
       == aisle_lengths[..at + 1].sum(length => length.units)
     invariant aisles[at].front_offset.units == spacings[..at].sum(gap => gap.units)
-    invariant aisles[0].back_offset == 0
 
     // A slant is no longer than its spacing and the two aisles' lengths.
     invariant aisles[at].back_offset.units + aisles[at].length.units
@@ -131,11 +130,15 @@ pub fn Layout.evenly_spaced(aisle_lengths: [Length], spacing: Length, depot: Len
   Layout.new(aisle_lengths, List.filled(max(aisle_lengths.size - 1, 0), spacing), depot)
 }
 
+// README.md's limit of 10^14, in thousandths. The claims have their own copy, so that they fail if
+// the code's limit changes.
+const promised_total = 100_000_000_000_000_000
+
 spec fn makes_sense(aisle_lengths: [Length], spacings: [Length], depot: Length) -> Bool {
   spacings.size == aisle_lengths.size - 1
     and (every length in aisle_lengths { length > 0 })
     and (every spacing in spacings { spacing > 0 })
-    and total_of(aisle_lengths, spacings, depot) <= max_total_length.units
+    and total_of(aisle_lengths, spacings, depot) <= promised_total
 }
 
 spec fn total_of(aisle_lengths: [Length], spacings: [Length], depot: Length) -> Int {
@@ -156,7 +159,7 @@ spec fn is_true_of(
       expected == aisle_lengths.size - 1 and found == spacings.size and expected != found
     :aisle_not_positive(aisle) => 1 <= aisle <= aisle_lengths.size and aisle_lengths[aisle - 1] <= 0
     :spacing_not_positive(aisle) => 1 <= aisle <= spacings.size and spacings[aisle - 1] <= 0
-    :too_large => total_of(aisle_lengths, spacings, depot) > max_total_length.units
+    :too_large => total_of(aisle_lengths, spacings, depot) > promised_total
   }
 }
 
@@ -165,6 +168,7 @@ spec fn has_dimensions(aisles: [Aisle], aisle_lengths: [Length], spacings: [Leng
   0 < aisles.size <= aisle_lengths.size
     and aisles.size <= spacings.size + 1
     and aisles[0].front_offset == 0
+    and aisles[0].back_offset == 0
     and (every at, aisle in aisles { aisle.length == aisle_lengths[at] })
     and every at in 1..aisles.size { are_neighbors(aisles[at - 1], aisles[at], spacings[at - 1]) }
 }
