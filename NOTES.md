@@ -7,6 +7,15 @@
   longer, and could change which route is shortest.
 - **Does the width of an aisle count?** Here it doesn't. The picker walks on center lines, and
   reaches the shelves on both sides from there.
+- **May a slanted back be rounded?** Here each slant is rounded up to a thousandth, so by exact
+  geometry another route can be shorter, by under a thousandth for each slant that it walks. With
+  aisles of 10, 10.001, 10.002 and 10.003, spacing 4, depot 0 and picks at depth 5 of aisle 1 and
+  5.002 of aisle 4, the route is 44.004, and going around is 44.0030004. More decimal places would
+  shrink that.
+- **Should a cell of a pick list be allowed to span lines?** Here it is, as in any CSV. So if two
+  rows each have a lone `"` as a ditto mark in an ignored column, all that's between the marks is
+  one cell, and the picks in it are left out with no error. Refusing such cells would stop that, but
+  would also refuse notes of several lines.
 
 ## Rules that must always hold
 1. No round trip that collects my items is shorter than the one I'm given.
@@ -31,7 +40,9 @@
 - If several picks aren't in the warehouse, the error names the first by aisle, depth and name.
 - The command refuses a layout with an unknown field, a pick list with no header row, and an item
   with a blank name, which is one that has only spaces and invisible characters.
-- The command ignores other columns of a pick list, and spaces around a cell.
+- The command ignores other columns of a pick list, spaces around a cell, and a row of empty cells.
+  But it refuses two columns with the same name, even if it would ignore both.
+- A file that isn't UTF-8 counts as one that can't be read, so the command exits with 2.
 - In a route, the command prints a control character or a text direction override in an item's name
   as U+FFFD, and leaves out the invisible direction marks. In an error, it escapes a control
   character, as in `\x0a`.

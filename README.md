@@ -114,13 +114,15 @@ doesn't run out of memory. Nothing about the command is proved.
   through shelves.
 - Each item is collected at its own place, as many times as it's listed.
 - No route is shorter than the one that's returned. That covers every list of steps along the
-  corridors that starts and ends at the depot and collects the items, however it wanders.
+  corridors that starts and ends at the depot and collects the items, however it wanders. Slants
+  at the back count at their rounded lengths.
 - The steps add up to exactly the route's length.
 - A pick list is refused exactly when one of its picks isn't in the warehouse. The error has the
   first such pick by aisle, depth and name, and the limit that it breaks.
 - The same picks in another order give the same route, or the same error.
-- `Layout.new` and `Layout.evenly_spaced` accept exactly the layouts that make sense, and keep the
-  dimensions that they're given. A refusal's reason is true of the layout.
+- `Layout.new` and `Layout.evenly_spaced` accept a layout exactly when it has at least one aisle and
+  a spacing for each gap, all are above 0, and with the depot's distance from aisle 1 they add up to
+  at most 10^14. They keep the dimensions that they're given, and a refusal's reason is true.
 
 Each route is also checked before it's returned, and that check is proved to pass.
 
@@ -130,7 +132,9 @@ Each route is also checked before it's returned, and that check is proved to pas
   quicker model of it on up to 150 aisles and 900 picks.
 - Which reason is given for a layout with several faults, the wording of errors, and `show`.
 - The command's reading, printing and exit codes. Tests follow its directions line by line, on
-  random problems and on 100,000 picks, and check each corridor, place, length and item.
+  random problems and on 100,000 picks, and check each corridor, place, length and item. Drawn
+  pick lists have to read back the same however they're spaced and quoted, and short lists of items
+  that look different can't be printed alike.
 - Speed, against generous time limits.
 
 The longer proofs are in src/pickpath/proofs, and each file begins by saying what it shows.
