@@ -7,7 +7,9 @@ import ./pickpath/pickpath { Length }
 const example_layout: [u8] = embed "../example/layout.json"
 const example_picks: [u8] = embed "../example/picks.csv"
 const two_aisles = `{"aisle_lengths": [10, 10], "spacing": 4, "depot": 0}`
+const four_aisles = `{"aisle_lengths": [20, 20, 20, 20], "spacing": 3, "depot": 0}`
 const header = "item,aisle,depth\n"
+const header_with_note = "item,aisle,depth,note\n"
 
 // Runs the command on a layout in a file, with the picks on standard input.
 fn expect_run(layout: Str, picks: Str, expected: CommandResult) {
@@ -186,6 +188,67 @@ test "a bad pick is refused with the reason" with scenarios {
   )
 
   expect_run(two_aisles, header + row, refusal("picks: {message}"))
+}
+
+test "a cell that spans lines is refused, with the line that it begins on" with scenarios {
+  (picks, line) = each(
+    (header_with_note + "bolts,1,10,fragile\nnuts,2,5,\"\nwashers,3,8,\ntape,4,2,\"\n", 3),
+    (
+      "item,aisle,depth,note\r\n\r\nglue,4,1,\r\n"
+        + "bolts,1,10, \"rush\r\nnuts,2,5,\r\npipe,3,8,cut to 12\"\r\n",
+      4,
+    ),
+    ("item,aisle,depth,\"note\nbolts,1,10,cut to 12\"\n", 1),
+    (header + "\"hex\nbolts\",1,10\n", 2),
+    (header_with_note + "bolts,1,10,\n,,,\"\n\"\n", 3),
+    (header_with_note + "bolts,1,10,\"top shelf\ruse the ladder\"\n", 2),
+  )
+
+  message = "picks: a cell spans lines, on line {line} (check for a stray quote)"
+  expect_run(four_aisles, picks, refusal(message))
+}
+
+test "a bad row above a cell that spans lines is reported first" with scenarios {
+  picks = header_with_note + "bolts,x,10,\nnuts,2,5,\"\ntape,4,2,\"\n"
+  expect_run(four_aisles, picks, refusal("picks: aisle: must be a whole number, on line 2"))
+}
+
+test "a CR outside quotes is refused as a bad line ending" with scenarios {
+  (picks, line) = each(
+    ("item,aisle,depth\rbolts,1,10\r", 1),
+    (header_with_note + "bolts,1,10,top shelf\ruse the ladder\n", 2),
+  )
+
+  message = "picks: a CR isn't followed by an LF, on line {line} (a line has to end in LF or CRLF)"
+  expect_run(four_aisles, picks, refusal(message))
+}
+
+test "a ditto mark that's written as CSV has it loses no pick" with scenarios {
+  rows = [
+    "item,aisle,depth,note",
+    "bolts,1,10,fragile",
+    `nuts,2,5,""""`,
+    "washers,3,8,",
+    `tape,4,2, "cut to 12"", rush" `,
+  ]
+
+  expected = [
+    "10  along aisle 1 to depth 10, pick bolts",
+    "10  along aisle 1 to the depot",
+    " 3  along the front to aisle 2",
+    " 5  along aisle 2 to depth 5, pick nuts",
+    " 5  along aisle 2 to depth 0",
+    " 3  along the front to aisle 3",
+    " 8  along aisle 3 to depth 8, pick washers",
+    " 8  along aisle 3 to depth 0",
+    " 3  along the front to aisle 4",
+    " 2  along aisle 4 to depth 2, pick tape",
+    " 2  along aisle 4 to depth 0",
+    " 9  along the front to the depot",
+    "68  in total\n",
+  ]
+
+  expect_run(four_aisles, rows.join("\r\n") + "\r\n", CommandResult { stdout: expected.join("\n") })
 }
 
 test "a name that can't be seen is blank" with scenarios {
