@@ -31,7 +31,7 @@ fn write_row(edit rng: random.Rng, cells: [Text]) -> Text {
   padding = ["", "", " ", " \t "]
   var written = List<Text>()
   for cell in cells {
-    is_quoted = cell.has(',') or cell.has('"') or cell.has('\n') or rng.below(3) == 0
+    is_quoted = cell.chars.any(char => char is ',' | '"' | '\n' | '\r') or rng.below(3) == 0
     text = if is_quoted { "\"{cell.replace(`"`, `""`)}\"" } else { cell }
     written.push("{padding[rng.below(4)]}{text}{padding[rng.below(4)]}")
   }
@@ -58,4 +58,64 @@ test "a pick list reads back the same, however it's written" (seed: u64) {
   rng.shuffle(edit columns)
   for row in rows { text.add(write_row(edit rng, columns.map(at => row[at]))) }
   expect parse_picks(text) == picks
+}
+
+// Writes a line of CSV carelessly, with stray quotes in some of its cells.
+fn write_with_stray_quotes(edit rng: random.Rng, cells: [Str]) -> Text {
+  forms = [`"`, `"_`, ` "_`, `_"`, `_" `, `"_"`, `"_""`, `""`, `""""`, `"_,`, `,_"`]
+  var written = List<Text>()
+  for cell in cells {
+    form = if rng.below(6) == 0 { forms[rng.below(forms.size)] } else { "_" }
+    written.push(form.replace("_", cell))
+  }
+
+  written.join(",") + ["\n", "\r\n"][rng.below(2)]
+}
+
+test "whatever quotes a list has, it's refused or each of its lines is a pick" (seed: u64) {
+  var rng = random.new(seed)
+  for _ in 0..200 {
+    var text = write_with_stray_quotes(edit rng, ["item", "aisle", "depth", "note"])
+    var aisles = List<Int>()
+
+    // Each pick has an aisle of its own, to be known by.
+    for aisle in 1..=rng.below(5) {
+      text.add(write_with_stray_quotes(edit rng, ["nuts", "{aisle}", "5", "rush"]))
+      aisles.push(aisle)
+      if rng.below(4) == 0 { text.add(["\n", ",,,\n"][rng.below(2)]) }
+    }
+
+    picks = parse_picks(text) catch _ { continue }
+    expect picks.map(pick => pick.aisle) == aisles
+  }
+}
+
+test "a line break is refused in any cell, and the first is the one that's named" (seed: u64) {
+  var rng = random.new(seed), rows: List<List<Text>> = [["item", "aisle", "depth", "note"]]
+  for _ in 0..rng.below(5) {
+    rows.push(if rng.below(3) == 0 { ["", "", "", ""] } else { ["nuts", "1", "5", "rush"] })
+  }
+
+  // At either end of a cell, a line break could be mistaken for a space, and trimmed.
+  (line_break, form) = (each("\n", "\r", "\r\n"), each("|_", "_|", "_|_"))
+  first = rng.below(rows.size)
+  for at in first..rows.size {
+    if at > first and rng.below(2) == 0 { continue }
+    edit cell = rows[at][rng.below(4)]
+    cell = form.replace("_", cell).replace("|", line_break)
+  }
+
+  var text: Text = ["", "\u{feff}"][rng.below(2)], line = 0
+  for at, row in rows {
+    text.add(["", "", "\n", "\r\n\n"][rng.below(4)])
+    if at == first { line = text.count("\n") + 1 }
+    text.add(write_row(edit rng, row))
+  }
+
+  expect refusal(text) == "a cell spans lines, on line {line} (check for a stray quote)"
+}
+
+fn refusal(text: Str) -> Text? {
+  _ = parse_picks(text) catch e { return "{e}" }
+  none
 }
