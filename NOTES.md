@@ -12,10 +12,6 @@
   aisles of 10, 10.001, 10.002 and 10.003, spacing 4, depot 0 and picks at depth 5 of aisle 1 and
   5.002 of aisle 4, the route is 44.004, and going around is 44.0030004. More decimal places would
   shrink that.
-- **Should a cell of a pick list be allowed to span lines?** Here it is, as in any CSV. So if two
-  rows each have a lone `"` as a ditto mark in an ignored column, all that's between the marks is
-  one cell, and the picks in it are left out with no error. Refusing such cells would stop that, but
-  would also refuse notes of several lines.
 
 ## Rules that must always hold
 1. No round trip that collects my items is shorter than the one I'm given.
@@ -27,6 +23,8 @@
 6. A layout or an item that makes no sense is refused with the reason, and never guessed at.
 7. A layout and items that make sense always get a route.
 8. Hundreds of picks are planned with no wait that I'd notice.
+9. If the command prints a route, every line below the header, other than an empty row, is one pick
+   on that route, whatever quotes the file has.
 
 ## Other rules that a user would notice
 - A distance with more than three decimal places is refused, and not rounded.
@@ -42,7 +40,13 @@
   with a blank name, which is one that has only spaces and invisible characters.
 - The command ignores other columns of a pick list, spaces around a cell, and a row of empty cells.
   But it refuses two columns with the same name, even if it would ignore both.
+- The refusal of a cell that spans lines gives the line on which the first such cell begins,
+  counting from 1, blank lines too. A row of empty cells is refused for it like any other. A row
+  above it that can't be read is reported first.
+- If that cell's row isn't valid CSV either, as with a quote that's never closed or the wrong number
+  of cells, that's the reason that's given. So a carriage return outside quotes, with no line feed
+  after it, is refused as a bad line ending.
 - A file that isn't UTF-8 counts as one that can't be read, so the command exits with 2.
 - In a route, the command prints a control character or a text direction override in an item's name
   as U+FFFD, and leaves out the invisible direction marks. In an error, it escapes a control
-  character, as in `\x0a`.
+  character, as in `\x0b`.

@@ -56,6 +56,19 @@ Build it with `stet build`, which writes tmp/main, or `stet release`, which writ
 from standard input. It exits with 1 for a bad layout or pick, 2 for a bad command line or a file
 that can't be read, and 3 if the output couldn't be written, as when a pipe is closed early.
 
+A row of a pick list is one line. The list is refused if any cell has a line feed or a carriage
+return, even in the header or in a column that's ignored, since it could be a stray quote that has
+swallowed the picks below it:
+
+    pickpath: picks: a cell spans lines, on line 3 (check for a stray quote)
+
+To write a quote in a cell, put the whole cell in quotes, and double the one inside. These notes are
+`cut to 12"` and a ditto mark:
+
+    item,aisle,depth,note
+    pipe,3,8,"cut to 12"""
+    hose,4,2,""""
+
 An item whose name has a comma, or begins with a quote, is printed in quotes, with its own quotes
 doubled. So `pick "bolts, hex", nuts` is two items.
 
@@ -82,7 +95,8 @@ fn main() {
 
 - `Layout.new(aisle_lengths, spacings, depot)` takes a spacing for each gap. It and
   `Layout.evenly_spaced` fail with a `LayoutError`.
-- `shortest_route(layout, picks)` fails with a `PickError` if a pick isn't in the warehouse.
+- `shortest_route(layout, picks)` fails with a `PickError` if a pick isn't in the warehouse. An
+  item's name may be any text.
 - A `Route` has `steps` and a `length`. A `Step` goes `from` one point `to` another, `along` the
   front, the back or one aisle, and has a `length` and the `picks` to collect at its end.
 
@@ -135,6 +149,8 @@ Each route is also checked before it's returned, and that check is proved to pas
   random problems and on 100,000 picks, and check each corridor, place, length and item. Drawn
   pick lists have to read back the same however they're spaced and quoted, and short lists of items
   that look different can't be printed alike.
+- That no pick is lost to a stray quote. Drawn lists with stray quotes have to be refused or give a
+  pick for each line, and a line break in any cell has to be refused with the right line number.
 - Speed, against generous time limits.
 
 The longer proofs are in src/pickpath/proofs, and each file begins by saying what it shows.

@@ -16,6 +16,14 @@ pub BadSpacing is Shown {
   fn text(self) -> Text { "in \"spacing\": {@reason}" }
 }
 
+pub data CellSpansLines { line: Int }
+
+pub CellSpansLines is Shown {
+  fn text(self) -> Text {
+    "a cell spans lines, on line {@line} (check for a stray quote)"
+  }
+}
+
 pub fn parse_layout(text: Str) -> Layout {
   file = json.decode_strict<LayoutFile>(text)
   if file.spacing.text().starts_with("[") {
@@ -30,17 +38,27 @@ pub fn parse_layout(text: Str) -> Layout {
 pub fn parse_picks(text: Str) -> List<Pick> {
   strict_text = csv.repair(text, ',', csv.Leniency { trim_around_quotes: true })
   var reader = csv.named_reader(strict_text, ','), picks = List<Pick>()
+  check_one_line(reader.names, reader.line)
   reader.rename_columns(name => name.trim())
   check_header(reader)
 
-  // csv.decode would skip a row of empty cells, but not if they had spaces in them.
   while reader.next() {
+    check_one_line(reader.row, reader.line)
+
+    // csv.decode would skip a row of empty cells, but not if they had spaces in them.
     if reader.row.all(cell => cell.trim().is_empty()) { continue }
     row = reader.decode<PickRow>(csv.RecordOptions { trim_cells: true })
     picks.push(Pick { aisle: row.aisle, depth: row.depth, item: row.item })
   }
 
   picks
+}
+
+// Two stray quotes make one cell of all the picks between them, so a row has to be one line. Pass
+// the cells untrimmed, since trimming drops line breaks too. `line` is where the row begins, and so
+// where its first cell with a line break does.
+fn check_one_line(cells: [Text], line: Int) {
+  if cells.any(cell => cell.has('\n') or cell.has('\r')) { fail CellSpansLines { line } }
 }
 
 // Decodes the header alone, on its own line, so that a missing column is refused even with no rows.

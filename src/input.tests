@@ -42,7 +42,7 @@ fn write_row(edit rng: random.Rng, cells: [Text]) -> Text {
 test "a pick list reads back the same, however it's written" (seed: u64) {
   var rng = random.new(seed), picks = List<Pick>()
   var rows: List<List<Text>> = [["item", "aisle", "depth", "note"]]
-  words = ["nuts", "bolts, hex", `2" nails`, `"O" rings`, "#8 screws", "two\nlines", "釘"]
+  words = ["nuts", "bolts, hex", `2" nails`, `"O" rings`, "#8 screws", "two\twords", "釘"]
   for _ in 0..rng.below(8) {
     (item, note) = (words[rng.below(words.size)], words[rng.below(words.size)])
     pick = Pick { aisle: 1 + rng.below(9), depth: Length.units(rng.below(20_000)), item }

@@ -106,8 +106,9 @@ test "a route may have no walking in it" with scenarios {
 }
 
 test "an item's name can't add a line to the route" with scenarios {
+  control = each("\u{b}", "\u{c}", "\u{1b}", "\u{85}", "\u{2028}", "\u{2029}")
   stdout = "0  at the depot, pick a\u{fffd}b\n0  in total\n"
-  expect_run(two_aisles, "{header}\"a\nb\",1,0", CommandResult { stdout })
+  expect_run(two_aisles, "{header}\"a{control}b\",1,0", CommandResult { stdout })
 }
 
 test "an item's name can't change the direction of a line, or add one to an error" with scenarios {
@@ -116,7 +117,8 @@ test "an item's name can't change the direction of a line, or add one to an erro
       "a\u{202e}b\u{200f}c,1,0",
       CommandResult { stdout: "0  at the depot, pick a\u{fffd}bc\n0  in total\n" },
     ),
-    ("\"a\nb\",3,0", refusal(`picks: "a\x0ab" is in aisle 3, but the aisles go from 1 to 2`)),
+    ("\"a\u{b}b\",3,0", refusal(`picks: "a\x0bb" is in aisle 3, but the aisles go from 1 to 2`)),
+    ("\"a\nb\",3,0", refusal("picks: a cell spans lines, on line 2 (check for a stray quote)")),
   )
 
   expect_run(two_aisles, header + row, expected)

@@ -52,6 +52,12 @@ test "items at the depot are collected by a step of no length" {
   expect route.length == 0
 }
 
+test "an item's name may be any text" {
+  name = each("", "two\nlines", "two\rlines", `"`)
+  route = shortest_route(Layout.new([10], [], 0), [pick(name, 1, 3)])
+  expect outline(route) == "1:3 {name}, depot"
+}
+
 test "items at one place are listed by name, as often as they were asked for" {
   route =
     shortest_route(Layout.new([10], [], 0), [pick("b", 1, 3), pick("a", 1, 3), pick("b", 1, 3)])
