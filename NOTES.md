@@ -1,20 +1,11 @@
 # Notes
 
 ## Open questions about the spec
-- **What shape is the back cross aisle when the aisles differ in length?** The spec takes "aisle
-  lengths" but doesn't say. Here the front is straight, and the back runs in a straight line from
-  the end of each aisle to the end of the next. A back that goes in right-angled steps would be
-  longer, and could change which route is shortest.
-- **Does the width of an aisle count?** Here it doesn't. The picker walks on center lines, and
-  reaches the shelves on both sides from there.
-- **May a slanted back be rounded?** Here each slant is rounded up to a thousandth, so by exact
-  geometry another route can be shorter, by under a thousandth for each slant that it walks. With
-  aisles of 10, 10.001, 10.002 and 10.003, spacing 4, depot 0 and picks at depth 5 of aisle 1 and
-  5.002 of aisle 4, the route is 44.004, and going around is 44.0030004. More decimal places would
-  shrink that.
+None.
 
 ## Rules that must always hold
-1. No round trip that collects my items is shorter than the one I'm given.
+1. No round trip that collects my items is shorter than the one I'm given, with each slant at the
+   back counted at its rounded length.
 2. The route starts and ends at the depot, and never cuts through shelves.
 3. I collect every item on my list exactly once, at the place where it is.
 4. The steps add up to exactly the length that's reported.

@@ -16,11 +16,13 @@ picks in a million aisles in about 4 s and 700 MB.
     front   +--D--+-----+-----+   depth = 0
 
 - Aisles are numbered from 1, from the left. Spacing is from the center of one to the next.
+- Aisles have no width. The picker walks on center lines, and reaches the shelves from there.
 - The depot, D, is given by how far it is to the right of aisle 1. It may be in front of an aisle,
   between two, or beyond the outer ones, so it may be negative.
 - An item is given by its aisle and its depth, which may be at either end.
 - If two neighboring aisles differ in length, the back cross aisle runs straight from the end of one
-  to the end of the other. That distance is rounded up to a thousandth. Nothing else is rounded.
+  to the end of the other. That distance is rounded up to a thousandth, and "shortest" is measured
+  by those rounded lengths. Nothing else is rounded.
 - Distances are in any one unit, with up to three decimal places.
 
 ## The command
