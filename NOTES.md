@@ -16,6 +16,13 @@ None.
 8. Hundreds of picks are planned with no wait that I'd notice.
 9. If the command prints a route, every line below the header, other than an empty row, is one pick
    on that route, whatever quotes the file has.
+10. No trip carries more than the cart takes, and every pick is collected on exactly one trip.
+11. No other way to cut the picks' order into cartloads walks less, and the trips add up to exactly
+    the total.
+12. The same picks and loads give the same trips, however the list is ordered.
+
+With a cart, rules 1, 2 and 4 are about each trip and its own picks, and rules 3 and 9 are about all
+the trips together. Rule 7 then also needs each pick to fit the cart, and a total of at most 10^15.
 
 ## Other rules that a user would notice
 - A distance with more than three decimal places is refused, and not rounded.
@@ -41,3 +48,11 @@ None.
 - In a route, the command prints a control character or a text direction override in an item's name
   as U+FFFD, and leaves out the invisible direction marks. In an error, it escapes a control
   character, as in `\x0b`.
+- The load column may be any that has a name, even `aisle` or `depth`. Without `--load`, a column
+  called `load` is ignored like any other.
+- If a row has a bad load and another bad cell, the other is the one that's reported. So is a
+  missing `item`, `aisle` or `depth` column, before a missing load column.
+- A load that's too large to read, above about 9.2 × 10^15, is refused as such a depth is: as not a
+  number, with its line, and not as too much for the cart.
+- The library reports a bad capacity first, then the first negative load in the trips' order, and
+  then the rest in the command's order.
