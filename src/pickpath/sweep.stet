@@ -167,7 +167,7 @@ fn distance_from_gap(ladder: Ladder, at: Size, gap: Gap, next: Row) -> Int? {
 }
 
 // Whether one round trip from the depot can use a column and the gaps beside it like this.
-fn can_be_walked(ladder: Ladder, at: Size, left: Gap, way: Way, right: Gap) -> Bool {
+internal fn can_be_walked(ladder: Ladder, at: Size, left: Gap, way: Way, right: Gap) -> Bool {
   require at < ladder.columns.size
 
   column = ladder.columns[at]

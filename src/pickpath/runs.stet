@@ -1,0 +1,144 @@
+// Measures the shortest route for each run of neighbors in a sorted pick list, without planning it.
+// 900 picks have 400,000 runs, which is too many to sweep one at a time. But a run differs from the
+// one before it only in its last column, so each takes just one more step of the sweep.
+import ./ladder { Ladder, Way }
+import ./layout { Layout }
+import ./picks { Pick }
+import ./sweep { Gap, can_be_walked }
+
+// The least that's walked on one side of a gap, for each way to cross it. It's none if no route
+// crosses it like that.
+type Distances = [Int?; 6]
+
+// Beyond the outer columns, nothing is crossed or walked.
+const at_either_end: Distances = [0, none, none, none, none, none]
+
+// What's walked around a run doesn't depend on its picks, so it's worked out once.
+internal type Ruler {
+  ladder: Ladder,           // with no stop but the depot
+  before: List<Distances>,  // what's walked before each column
+  after: List<Distances>,   // what's walked from each column on
+}
+
+// All that a route's length takes from the depths of one column's picks.
+data Spread { first: Int, last: Int, widest_gap: Int }
+
+// The ways to use a column, with only the shortest of each kind. `can_be_walked` doesn't ask how
+// far a dip goes, so one shape stands for all of a kind.
+table Visit      | shape: Way {
+  skipped        | :dips(0, 0)
+  from_front     | :dips(1, 0)
+  from_back      | :dips(0, 1)
+  from_both_ends | :dips(1, 1)
+  through_once   | :through_once
+  through_twice  | :through_twice
+}
+
+internal fn Ruler.new(layout: Layout) -> Ruler {
+  ladder = Ladder.new(layout, [])
+  var before = List.filled(ladder.columns.size + 1, at_either_end), after = before
+  for at in 0..ladder.columns.size { before[at + 1] = step_right(ladder, at, none, before[at]) }
+  for at in reverse 0..ladder.columns.size { after[at] = step_left(ladder, at, after[at + 1]) }
+  Ruler { ladder, before, after }
+}
+
+// The length of the shortest route for the first pick, for the first two, and so on, in
+// thousandths. The picks have to be sorted, and in the warehouse.
+internal fn Ruler.measure(self, picks: [Pick]) -> List<Int> {
+  first = picks.first() else return []
+  var at = column_of(@ladder, first.aisle), reached = @before[at], spread: Spread? = none
+  var lengths = List<Int>()
+  for pick in picks {
+    while at < column_of(@ladder, pick.aisle) {
+      reached = step_right(@ladder, at, spread, reached)
+      spread = none
+      at += 1
+    }
+
+    spread = widened(spread, pick.depth.units)
+    length = least_sum(step_right(@ladder, at, spread, reached), @after[at + 1])
+    lengths.push(length else panic("some round trip reaches every pick"))
+  }
+
+  lengths
+}
+
+fn column_of(ladder: Ladder, aisle: Int) -> Int {
+  if ladder.columns[aisle - 1].aisle == aisle { aisle - 1 } else { aisle }
+}
+
+// `depth` is at least as deep as the others.
+fn widened(spread: Spread?, depth: Int) -> Spread {
+  Spread { first, last, widest_gap } = spread
+    else return Spread { first: depth, last: depth, widest_gap: 0 }
+
+  Spread { first, last: depth, widest_gap: max(widest_gap, depth - last) }
+}
+
+// From what's walked before a column to what's walked before the next.
+fn step_right(ladder: Ladder, at: Size, spread: Spread?, before: Distances) -> Distances {
+  var next: Distances = [none; 6]
+  for left in Gap.all {
+    walked = before[Int(left)] else continue
+    for right in Gap.all {
+      step = least_step(ladder, at, spread, left, right) else continue
+      next[Int(right)] = lesser(next[Int(right)], walked + step)
+    }
+  }
+
+  next
+}
+
+// From what's walked after a column with no picks to what's walked from it on.
+fn step_left(ladder: Ladder, at: Size, after: Distances) -> Distances {
+  var onward: Distances = [none; 6]
+  for right in Gap.all {
+    walked = after[Int(right)] else continue
+    for left in Gap.all {
+      step = least_step(ladder, at, none, left, right) else continue
+      onward[Int(left)] = lesser(onward[Int(left)], step + walked)
+    }
+  }
+
+  onward
+}
+
+fn least_sum(before: Distances, after: Distances) -> Int? {
+  var least: Int? = none
+  for gap in Gap.all {
+    if before[Int(gap)] is some(left) and after[Int(gap)] is some(right) {
+      least = lesser(least, left + right)
+    }
+  }
+
+  least
+}
+
+// The least that's walked in a column and across the gap on its right, between these two gaps.
+fn least_step(ladder: Ladder, at: Size, spread: Spread?, left: Gap, right: Gap) -> Int? {
+  (column, next) = (ladder.columns[at], ladder.columns[min(at + 1, ladder.columns.size - 1)])
+  var least: Int? = none
+  for visit in Visit.all {
+    if not can_be_walked(ladder, at, left, visit.shape, right) { continue }
+    least = lesser(least, visit.distance(column.length, spread) else continue)
+  }
+
+  (try least)
+    + right.front * (next.front_offset - column.front_offset)
+    + right.back * (next.back_offset - column.back_offset)
+}
+
+// It's none if the visit would miss a pick, enter for nothing, or go through where there's no
+// aisle.
+fn Visit.distance(self, column_length: Int, spread: Spread?) -> Int? {
+  match self {
+    :skipped => if spread is none { 0 } else { none }
+    :from_front => 2 * (try spread).last
+    :from_back => 2 * (column_length - (try spread).first)
+    :from_both_ends => 2 * (column_length - (try spread).widest_gap)
+    :through_once => if column_length > 0 { column_length } else { none }
+    :through_twice => if column_length > 0 { 2 * column_length } else { none }
+  }
+}
+
+fn lesser(least: Int?, distance: Int) -> Int { min(least else distance, distance) }
