@@ -1,4 +1,5 @@
-// Finds the shortest round trip through a list of picks, in one block of parallel aisles.
+// Finds the shortest round trip through a list of picks, in one block of parallel aisles, or
+// splits the list into trips that each fit a cart.
 //
 //     layout = Layout.evenly_spaced([20, 20, 20], spacing: 3, depot: 0)
 //     route = shortest_route(layout, [Pick { aisle: 2, depth: 7.5, item: "bolts" }])
@@ -6,6 +7,8 @@
 // This module has all that a caller needs.
 pub module
 
+import ./cart { check_cart, without_loads }
+import ./cuts { best_cuts }
 import ./ladder { Ladder }
 import ./layout
 import ./picks { check_picks }
@@ -26,9 +29,17 @@ pub type Route = route.Route
 pub type Step = route.Step
 pub type Point = route.Point
 pub type Corridor = route.Corridor
+pub type Load = cart.Load
+pub type LoadedPick = cart.LoadedPick
+pub type Trip = cart.Trip
+pub type Itinerary = cart.Itinerary
+pub type TripError = cart.TripError
 
 // Writes a length as a person would, as in 2.5 or 40.
 pub fn show(length: Length) -> Text { layout.show(length) }
+
+// The same, for a load.
+pub fn show_load(load: Load) -> Text { cart.show_load(load) }
 
 // Fails with a PickError if a pick isn't in the warehouse. README.md gives the rule for ties.
 pub fn shortest_route(layout: Layout, picks: [Pick]) -> Route fails PickError {
@@ -92,4 +103,37 @@ fn route_for_sorted(layout: Layout, sorted_picks: [Pick]) -> Route {
 
   proof routes.bound_carries_over(layout, sorted_picks, ladder, route.length)
   route
+}
+
+// Splits the picks into trips that each fit the cart. README.md gives the rule, and its limit.
+pub fn plan_trips(layout: Layout, picks: [LoadedPick], capacity: Load) -> Itinerary
+    fails TripError {
+  // Nothing after this line sees the order that the picks came in.
+  trips_for_sorted(layout, picks.sorted(), capacity)
+}
+
+fn trips_for_sorted(layout: Layout, sorted_picks: [LoadedPick], capacity: Load) -> Itinerary {
+  check_cart(layout, sorted_picks, capacity)
+
+  best = best_cuts(layout, sorted_picks, capacity)
+  if best[0].length > cart.max_trips_length.units { fail TripError.too_long }
+
+  var trips = List<Trip>(), start = 0
+  while start < sorted_picks.size {
+    end = best[start].end
+    trip = trip_for(layout, sorted_picks[start..end])
+    if trip.route.length.units != best[start].length - best[end].length {
+      panic("a trip is as long as it was measured to be")
+    }
+
+    trips.push(trip)
+    start = end
+  }
+
+  Itinerary { trips, length: Length.units(Int(best[0].length)) }
+}
+
+fn trip_for(layout: Layout, picks: [LoadedPick]) -> Trip {
+  route = shortest_route(layout, without_loads(picks)) catch _ { panic("the picks were checked") }
+  Trip { route, load: picks.sum(loaded => loaded.load), picks }
 }
