@@ -2,13 +2,16 @@
 import csv
 import json { Json }
 import ./names { ItemName }
-import ./pickpath/pickpath { Layout, Length, Pick }
+import ./pickpath/pickpath { Layout, Length, Load, LoadedPick, Pick }
 
 // `spacing` is one number for every gap, or a list with a number for each.
 data LayoutFile is Json { aisle_lengths: List<Length>, spacing: json.RawJson, depot: Length }
 
 data PickRow { item: ItemName, aisle: Int, depth: Length }
 PickRow is csv.Csv
+
+data LoadCell { load: Load } where load >= 0, "can't be negative"
+LoadCell is csv.Csv
 
 pub data BadSpacing { reason: json.Error }
 
@@ -36,11 +39,25 @@ pub fn parse_layout(text: Str) -> Layout {
 }
 
 pub fn parse_picks(text: Str) -> List<Pick> {
+  var picks = List<Pick>()
+  for_each_pick(text, none, (pick, _) => picks.push(pick))
+  picks
+}
+
+// With no column to give it, each pick has a load of 1.
+pub fn parse_loaded_picks(text: Str, load_column: Str?) -> List<LoadedPick> {
+  var picks = List<LoadedPick>()
+  for_each_pick(text, load_column, (pick, load) => picks.push(LoadedPick { pick, load }))
+  picks
+}
+
+fn for_each_pick(text: Str, load_column: Str?, add: fn(take Pick, Load)) {
   strict_text = csv.repair(text, ',', csv.Leniency { trim_around_quotes: true })
-  var reader = csv.named_reader(strict_text, ','), picks = List<Pick>()
+  var reader = csv.named_reader(strict_text, ',')
   check_one_line(reader.names, reader.line)
   reader.rename_columns(name => name.trim())
   check_header(reader)
+  load_at = load_column.map(name => find_column(reader, name))
 
   while reader.next() {
     check_one_line(reader.row, reader.line)
@@ -48,10 +65,37 @@ pub fn parse_picks(text: Str) -> List<Pick> {
     // csv.decode would skip a row of empty cells, but not if they had spaces in them.
     if reader.row.all(cell => cell.trim().is_empty()) { continue }
     row = reader.decode<PickRow>(csv.RecordOptions { trim_cells: true })
-    picks.push(Pick { aisle: row.aisle, depth: row.depth, item: row.item })
+    load = if load_at is some(at) { read_load(reader, at) } else { Load(1) }
+    add(Pick { aisle: row.aisle, depth: row.depth, item: row.item }, load)
+  }
+}
+
+// Several columns may have no name, so an empty name finds none of them.
+fn find_column(reader: csv.Reader, name: Str) -> Size {
+  if not name.is_empty() and reader.names.find_where(other => other == name) is some(at) {
+    return at
   }
 
-  picks
+  fail csv.RecordError {
+    column: name,
+    line: reader.line,
+    message: "there's no column with this name",
+  }
+}
+
+// Decodes the cell as a row of its own, so that it's read just as a depth is. `Load.read` would
+// accept more, such as 1e2.
+fn read_load(reader: csv.Reader, at: Size) -> Load {
+  var text = ""
+  csv.add_exact_row(edit text, [reader.row[at]], ',')
+
+  var alone = csv.reader_with_blank_lines(text, ',')
+  _ = alone.next()
+  cell = alone.decode<LoadCell>(csv.RecordOptions { trim_cells: true }) catch e {
+    fail csv.RecordError { ..e, column: reader.names[at], line: reader.line }
+  }
+
+  cell.load
 }
 
 // Two stray quotes make one cell of all the picks between them, so a row has to be one line. Pass

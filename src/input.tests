@@ -119,3 +119,59 @@ fn refusal(text: Str) -> Text? {
   _ = parse_picks(text) catch e { return "{e}" }
   none
 }
+
+fn loads_in(text: Str, column: Str?) -> List<Load> {
+  parse_loaded_picks(text, column).map(loaded => loaded.load)
+}
+
+fn load_refusal(text: Str, column: Str) -> Text? {
+  _ = parse_loaded_picks(text, column) catch e { return "{e}" }
+  none
+}
+
+test "a load is 1, unless a column is named to give it" {
+  text = "item, net kg ,aisle,depth,load\nnuts, \"2.5\" ,3,7,heavy\n,,,,\ntape,0,4,0.125,\n"
+  expect loads_in(text, none) == [1, 1]
+  expect loads_in(text, "net kg") == [2.5, 0]
+  expect loads_in(text, "aisle") == [3, 4]
+  expect loads_in(text, "depth") == [7, 0.125]
+  expect parse_loaded_picks(text, "net kg").map(loaded => loaded.pick) == parse_picks(text)
+}
+
+test "a missing load column is refused, even with no rows" {
+  text = "\nitem,aisle,depth,KG,\n{each("", "nuts,1,2,3,4\n", "nuts,x\n")}"
+  expect load_refusal(text, "kg") == "kg: there's no column with this name, on line 2"
+  expect load_refusal(text, "") == "there's no column with this name, on line 2"
+  expect load_refusal("item,aisle\n", "kg") == "depth: there's no column with this name, on line 1"
+}
+
+test "a bad load is refused with its line" {
+  number = "must be a number with at most 3 decimal places"
+  (row, message) = each(
+    ("tape,1,2,", "kg: is empty, but {number}"),
+    ("tape,1,2, \t", "kg: is empty, but {number}"),
+    ("tape,1,2,-0.001", "kg: can't be negative"),
+    ("tape,1,2,1.0001", "kg: {number}"),
+    ("tape,1,2,heavy", "kg: {number}"),
+    ("tape,1,2,10000000000000000", "kg: {number}"),
+    ("tape,x,2,heavy", "aisle: must be a whole number"),
+    (",,,5", "item: can't be blank"),
+  )
+
+  text = "item,aisle,depth,kg\nnuts,1,2,3\n\n{row}\nbolts,x,2,-1\n"
+  expect load_refusal(text, "kg") == "{message}, on line 4"
+}
+
+test "a load is written as a depth is" {
+  // Every cell that's spelled with up to four of these.
+  alphabet = ["0", "15", ".", ",", "-", "+", "e", "E", " ", "\u{b}", "\u{feff}", `""`]
+  var cells: List<Text> = [""]
+  for _ in 0..4 {
+    cells = cells.flat_map(cell => alphabet.map(next => "{cell}{next}"))
+    for cell in cells {
+      depth: Length? = parse_picks("item,aisle,depth\na,1,\"{cell}\"")[0].depth catch _ { none }
+      load: Load? = loads_in("item,aisle,depth,kg\na,1,1,\"{cell}\"", "kg")[0] catch _ { none }
+      expect load?.units == if depth is some(found) and found >= 0 { found.units } else { none }
+    }
+  }
+}
