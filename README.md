@@ -1,7 +1,8 @@
 # pickpath
 
 Finds the shortest round trip through warehouse picks in one block of parallel aisles, and always
-breaks ties the same way. It's a Stet library, with a small command.
+breaks ties the same way. It can also split a long list into cartloads. It's a Stet library, with a
+small command.
 
 It uses Ratliff and Rosenthal's method, which is exact, and takes time in proportion to the number
 of aisles and picks once they're sorted. The command plans 900 picks in about 3 ms, and a million
@@ -74,6 +75,59 @@ To write a quote in a cell, put the whole cell in quotes, and double the one ins
 An item whose name has a comma, or begins with a quote, is printed in quotes, with its own quotes
 doubled. So `pick "bolts, hex", nuts` is two items.
 
+## Cartloads
+
+`--capacity N` splits the list into trips, for a cart that takes N. That's above 0 and at most
+10^14, with up to three decimal places. Each pick has a load of 1, unless `--load COLUMN` names the
+column that gives it, such as a weight. A load is 0 or more, and is written as a depth is. A pick is
+never divided, and a cart may be exactly full.
+
+    $ tmp/main --capacity 3 example/layout.json example/picks.csv
+    trip 1 of 2, load 2
+    1.5  along the front to aisle 1
+     10  along aisle 1 to depth 10, pick bolts, nuts
+     10  along aisle 1 to depth 0
+    1.5  along the front to the depot
+     23  in total
+
+    trip 2 of 2, load 3
+     1.5  along the front to aisle 2
+       1  along aisle 2 to depth 1, pick tape
+      17  along aisle 2 to depth 18, pick washers
+       2  along aisle 2 to depth 20
+       6  along the back to aisle 4
+     7.5  along aisle 4 to depth 12.5, pick hinges
+    12.5  along aisle 4 to depth 0
+     7.5  along the front to the depot
+      55  in total
+
+    all trips: 78
+
+The trips are chosen by this rule:
+
+1. Put the picks in order by aisle, depth, name in byte order, and then load, lowest first.
+2. Cut that list into runs of neighbors, each of which fits the cart. Each run is a trip, and
+   they're numbered in that order.
+3. A trip's route is exactly the one that its picks alone would get, ties included.
+4. Of all ways to cut, take the one with the least total length, even if it needs more trips. On a
+   tie, take the fewest trips, then the most picks on the first trip, then on the second, and so on.
+
+So a list that fits the cart is one trip.
+
+**The rule's limit.** It finds the best way to cut that one order, and not the best of all
+groupings, which is out of reach. Picks that aren't neighbors in the order share a trip only with
+all that are between them. So with a shallow pick and a deep one in each of two aisles, and two to a
+cart, it never tries the deep ones together and the shallow ones together, which may walk far less.
+
+A bad capacity, or `--load` without `--capacity`, exits with 2. These exit with 1 and print no
+trips, and the first that applies is reported:
+
+1. A list that can't be read, which includes a missing load column and a load that's blank, negative
+   or not such a number.
+2. A pick that isn't in the warehouse.
+3. A pick that's too much for the cart, the first in the order above.
+4. A least total above 10^15.
+
 ## The library
 
 The library is the folder src/pickpath, which does no input or output. Copy it into your project,
@@ -101,6 +155,12 @@ fn main() {
   item's name may be any text.
 - A `Route` has `steps` and a `length`. A `Step` goes `from` one point `to` another, `along` the
   front, the back or one aisle, and has a `length` and the `picks` to collect at its end.
+- `plan_trips(layout, picks, capacity)` splits a list of `LoadedPick { pick, load }` into cartloads.
+  It returns an `Itinerary`, which has the `trips` and their total `length`. A `Trip` has its
+  `route`, its `load` and the `picks` that it carries.
+- It fails with a `TripError`, which is the first of these that applies: `:bad_capacity`,
+  `:negative_load`, `:not_in_warehouse`, which holds a `PickError`, `:too_much_for_cart` and
+  `:too_long`.
 
 ## The rule for ties
 

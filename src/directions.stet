@@ -1,7 +1,7 @@
 // Writes a route out for a person to follow.
 import unicode
 import ./names { quote_if_needed }
-import ./pickpath/pickpath { Route, Step, show }
+import ./pickpath/pickpath { Itinerary, Route, Step, show, show_load }
 
 // A line for each step, with its length, and then the route's length.
 pub fn describe(route: Route) -> Text {
@@ -9,6 +9,18 @@ pub fn describe(route: Route) -> Text {
   for step in route.steps { rows.push([show(step.length), instruction(step)]) }
   rows.push([show(route.length), "in total"])
   unicode.format_table(rows, [:right, :left])
+}
+
+// Each trip's route under a heading, and then their total length.
+pub fn describe_trips(itinerary: Itinerary) -> Text {
+  var text = ""
+  for at, trip in itinerary.trips {
+    text.add("trip {at + 1} of {itinerary.trips.size}, load {show_load(trip.load)}\n")
+    text.add("{describe(trip.route)}\n")
+  }
+
+  text.add("all trips: {show(itinerary.length)}\n")
+  text
 }
 
 fn instruction(step: Step) -> Text {

@@ -1,18 +1,24 @@
-// pickpath LAYOUT [PICKS]
+// pickpath [--capacity N [--load COLUMN]] LAYOUT [PICKS]
 import cli
 import io
 import system
 import ./directions
 import ./input
-import ./pickpath/pickpath
+import ./pickpath/pickpath { Layout, Load, is_capacity }
 
 // Prints the shortest round trip through a list of picks, and its length.
 data Options {
   layout: cli.File,        // JSON, as in {"aisle_lengths": [20, 20], "spacing": 3, "depot": 0}
   picks: cli.FileOrDash?,  // CSV with the columns item, aisle and depth, or else standard input
+  capacity: Capacity?,     // split the list into trips, for a cart that takes this much
+  load: Text?,             // the column that gives each pick's load, which is otherwise 1
+} where load is none or capacity is not none, "--load needs --capacity"
+
+Options is cli.Cli {
+  layout as "LAYOUT", picks as "PICKS", capacity as "--capacity N", load as "--load COLUMN"
 }
 
-Options is cli.Cli { layout as "LAYOUT", picks as "PICKS" }
+type Capacity = Load where is_capacity(it), "has to be above 0 and at most 10^14"
 
 type Failure = invalid(Text) | unreadable(Text)
 
@@ -27,10 +33,16 @@ fn run(options: Options) -> Text {
   layout = input.parse_layout(layout_text) catch e { fail Failure.invalid("layout: {e}") }
 
   picks_text = read_text(options.picks?.path())
-  route = pickpath.shortest_route(layout, input.parse_picks(picks_text)) catch e {
-    fail Failure.invalid("picks: {e}")
+  directions_through(layout, picks_text, options) catch e { fail Failure.invalid("picks: {e}") }
+}
+
+fn directions_through(layout: Layout, picks_text: Str, options: Options) -> Text {
+  if options.capacity is some(capacity) {
+    picks = input.parse_loaded_picks(picks_text, options.load)
+    return directions.describe_trips(pickpath.plan_trips(layout, picks, capacity))
   }
 
+  route = pickpath.shortest_route(layout, input.parse_picks(picks_text))
   directions.describe(route)
 }
 

@@ -10,12 +10,22 @@ const two_aisles = `{"aisle_lengths": [10, 10], "spacing": 4, "depot": 0}`
 const four_aisles = `{"aisle_lengths": [20, 20, 20, 20], "spacing": 3, "depot": 0}`
 const header = "item,aisle,depth\n"
 const header_with_note = "item,aisle,depth,note\n"
+const header_with_kg = "item,aisle,depth,kg\n"
 
 // Runs the command on a layout in a file, with the picks on standard input.
 fn expect_run(layout: Str, picks: Str, expected: CommandResult) {
   scenarios.run(main, autostart: false, () => {
     write_file("layout", layout)
     expect run_command(each("layout", "layout -"), input: picks) == expected
+  })
+}
+
+// The same, with options, and the picks in a file.
+fn expect_trips(options: Str, layout: [u8], picks: Str, expected: CommandResult) {
+  scenarios.run(main, autostart: false, () => {
+    write_file("layout", layout)
+    write_file("picks", picks)
+    expect run_command("{options} layout picks") == expected
   })
 }
 
@@ -258,12 +268,14 @@ test "a name that can't be seen is blank" with scenarios {
   expect_run(two_aisles, "{header}{name},1,1", refusal("picks: item: can't be blank, on line 2"))
 }
 
-test "the help says what the two files are" with scenarios {
+test "the help says what the two files and the two options are" with scenarios {
   expected = [
-    "usage: pickpath LAYOUT [PICKS]",
+    "usage: pickpath [options] LAYOUT [PICKS]",
     "Prints the shortest round trip through a list of picks, and its length.",
-    `  LAYOUT  JSON, as in {"aisle_lengths": [20, 20], "spacing": 3, "depot": 0}`,
-    "  PICKS   CSV with the columns item, aisle and depth, or else standard input",
+    `  LAYOUT         JSON, as in {"aisle_lengths": [20, 20], "spacing": 3, "depot": 0}`,
+    "  PICKS          CSV with the columns item, aisle and depth, or else standard input",
+    "  --capacity N   split the list into trips, for a cart that takes this much",
+    "  --load COLUMN  the column that gives each pick's load, which is otherwise 1",
     "  -h, --help\n",
   ]
 
@@ -297,4 +309,195 @@ test "output that can't be written ends with 3" with scenarios {
     expect command.wait_for_exit(1s) == 3
     expect command.stderr() == "pickpath: output was lost: \"standard output\": it's closed\n"
   })
+}
+
+test "a cart's trips are printed one after another, and then their total" with scenarios {
+  rows = [
+    "item,aisle,depth",
+    "tape,4,6",
+    "bolts,1,2",
+    "nuts,4,5",
+  ]
+
+  expected = [
+    "trip 1 of 2, load 1",
+    "2  along aisle 1 to depth 2, pick bolts",
+    "2  along aisle 1 to the depot",
+    "4  in total",
+    "",
+    "trip 2 of 2, load 2",
+    " 9  along the front to aisle 4",
+    " 5  along aisle 4 to depth 5, pick nuts",
+    " 1  along aisle 4 to depth 6, pick tape",
+    " 6  along aisle 4 to depth 0",
+    " 9  along the front to the depot",
+    "30  in total",
+    "",
+    "all trips: 34\n",
+  ]
+
+  printed = CommandResult { stdout: expected.join("\n") }
+  expect_trips("--capacity 2", four_aisles, rows.join("\n") + "\n", printed)
+}
+
+test "loads come from the column that's named, and a cart may be exactly full" with scenarios {
+  rows = [
+    "item,aisle,depth,kg",
+    "washers,2,18,0.1",
+    "paint,4,1,0.25",
+    "labels,3,19,0",
+    "bolts,1,1,0.2",
+    "hinges,3,17,0.2",
+  ]
+
+  expected = [
+    "trip 1 of 3, load 0.2",
+    "1.5  along the front to aisle 1",
+    "  1  along aisle 1 to depth 1, pick bolts",
+    "  1  along aisle 1 to depth 0",
+    "1.5  along the front to the depot",
+    "  5  in total",
+    "",
+    "trip 2 of 3, load 0.3",
+    "1.5  along the front to aisle 2",
+    " 18  along aisle 2 to depth 18, pick washers",
+    "  2  along aisle 2 to depth 20",
+    "  3  along the back to aisle 3",
+    "  1  along aisle 3 to depth 19, pick labels",
+    "  2  along aisle 3 to depth 17, pick hinges",
+    " 17  along aisle 3 to depth 0",
+    "4.5  along the front to the depot",
+    " 49  in total",
+    "",
+    "trip 3 of 3, load 0.25",
+    "7.5  along the front to aisle 4",
+    "  1  along aisle 4 to depth 1, pick paint",
+    "  1  along aisle 4 to depth 0",
+    "7.5  along the front to the depot",
+    " 17  in total",
+    "",
+    "all trips: 71\n",
+  ]
+
+  printed = CommandResult { stdout: expected.join("\n") }
+  expect_trips("--capacity 0.3 --load kg", example_layout, rows.join("\n") + "\n", printed)
+}
+
+test "without --load, each pick counts as 1, and a list that fits is one trip" with scenarios {
+  rows = [
+    "item,aisle,depth,kg",
+    "washers,2,18,4",
+    "bolts,1,10,",
+    "tape,2,1,heavy",
+    "hinges,4,12.5,90",
+    "nuts,1,10,1",
+  ]
+
+  expected = [
+    "trip 1 of 1, load 5",
+    " 1.5  along the front to aisle 1",
+    "  10  along aisle 1 to depth 10, pick bolts, nuts",
+    "  10  along aisle 1 to depth 20",
+    "   3  along the back to aisle 2",
+    "   2  along aisle 2 to depth 18, pick washers",
+    "   2  along aisle 2 to depth 20",
+    "   6  along the back to aisle 4",
+    " 7.5  along aisle 4 to depth 12.5, pick hinges",
+    "12.5  along aisle 4 to depth 0",
+    "   6  along the front to aisle 2",
+    "   1  along aisle 2 to depth 1, pick tape",
+    "   1  along aisle 2 to depth 0",
+    " 1.5  along the front to the depot",
+    "  64  in total",
+    "",
+    "all trips: 64\n",
+  ]
+
+  printed = CommandResult { stdout: expected.join("\n") }
+  expect_trips("--capacity 5", example_layout, rows.join("\n") + "\n", printed)
+}
+
+test "one item's picks may go on different trips, the lightest first" with scenarios {
+  rows = [
+    "item,aisle,depth,qty",
+    "nuts,2,5,3",
+    "tape,1,0,1",
+    "nuts,2,5,1",
+    "bolts,2,5,2",
+  ]
+
+  expected = [
+    "trip 1 of 2, load 4",
+    " 0  at the depot, pick tape",
+    " 3  along the front to aisle 2",
+    " 5  along aisle 2 to depth 5, pick bolts, nuts",
+    " 5  along aisle 2 to depth 0",
+    " 3  along the front to the depot",
+    "16  in total",
+    "",
+    "trip 2 of 2, load 3",
+    " 3  along the front to aisle 2",
+    " 5  along aisle 2 to depth 5, pick nuts",
+    " 5  along aisle 2 to depth 0",
+    " 3  along the front to the depot",
+    "16  in total",
+    "",
+    "all trips: 32\n",
+  ]
+
+  printed = CommandResult { stdout: expected.join("\n") }
+  expect_trips("--capacity 4 --load qty", four_aisles, rows.join("\n") + "\n", printed)
+}
+
+test "with no picks, the total of the trips is the only line" with scenarios {
+  printed = CommandResult { stdout: "all trips: 0\n" }
+  expect_trips("--capacity 25 --load kg", four_aisles, header_with_kg, printed)
+}
+
+test "a list that can't be split is refused with the first reason that applies" with scenarios {
+  (picks, message) = each(
+    (header, "kg: there's no column with this name, on line 1"),
+    (
+      header_with_kg + "anvil,2,5,30\nbolts,1,10,\n",
+      "kg: is empty, but must be a number with at most 3 decimal places, on line 3",
+    ),
+    (header_with_kg + "lost,5,1,1\nbolts,1,10,-1\n", "kg: can't be negative, on line 3"),
+    (
+      header_with_kg + "anvil,2,5,30\nlost,5,1,1\n",
+      `"lost" is in aisle 5, but the aisles go from 1 to 4`,
+    ),
+    (
+      header_with_kg + "vise,3,4,40\nbolts,1,10,25\nanvil,2,5,25.001\n",
+      `"anvil" has a load of 25.001, but the cart takes 25`,
+    ),
+  )
+
+  expect_trips("--capacity 25 --load kg", four_aisles, picks, refusal("picks: {message}"))
+}
+
+test "trips that add up to too much are refused, after a pick that doesn't fit" with scenarios {
+  (capacity, message) = each(
+    ("1", "the trips add up to more than 1000000000000000"),
+    ("0.999", `"far" has a load of 1, but the cart takes 0.999`),
+  )
+
+  layout = `{"aisle_lengths": [100000000000000], "spacing": 1, "depot": 0}`
+  picks = header + "far,1,100000000000000\n".repeat(6)
+  expect_trips("--capacity {capacity}", layout, picks, refusal("picks: {message}"))
+}
+
+test "a bad capacity, or a load column with no capacity, is a bad command line" with scenarios {
+  range = "--capacity: has to be above 0 and at most 10^14"
+  number = "--capacity has to be a number with at most 3 decimal places"
+  (options, message) = each(
+    ("--capacity 0", range),
+    ("--capacity -1", range),
+    ("--capacity 100000000000000.001", range),
+    ("--capacity 1.0001", number),
+    ("--capacity lots", number),
+    ("--load depth", "--load needs --capacity"),
+  )
+
+  expected = CommandResult { exit_code: 2, stderr: "pickpath: {message} (see --help)\n" }
+  expect_trips(options, four_aisles, header + "bolts,1,10\n", expected)
 }

@@ -41,6 +41,9 @@ pub fn show(length: Length) -> Text { layout.show(length) }
 // The same, for a load.
 pub fn show_load(load: Load) -> Text { cart.show_load(load) }
 
+// Whether `plan_trips` accepts this capacity: above 0, and at most 10^14.
+pub fn is_capacity(load: Load) -> Bool { cart.is_capacity(load) }
+
 // Fails with a PickError if a pick isn't in the warehouse. README.md gives the rule for ties.
 pub fn shortest_route(layout: Layout, picks: [Pick]) -> Route fails PickError {
   // Every call ends, with a route or a PickError.
