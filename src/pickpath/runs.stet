@@ -15,10 +15,22 @@ const at_either_end: Distances = [0, none, none, none, none, none]
 
 // What's walked around a run doesn't depend on its picks, so it's worked out once.
 internal type Ruler {
-  ladder: Ladder,           // with no stop but the depot
+  floor: Floor,
   before: List<Distances>,  // what's walked before each column
   after: List<Distances>,   // what's walked from each column on
 }
+
+// A ladder with no stop but the depot, and the moves that can be walked in its columns. Those only
+// depend on which side of the depot a column is.
+data Floor {
+  ladder: Ladder,
+  left_of_depot: List<Move>,
+  at_depot: List<Move>,
+  right_of_depot: List<Move>,
+}
+
+// How to use a column, and the gaps beside it.
+data Move { left: Gap, visit: Visit, right: Gap }
 
 // All that a route's length takes from the depths of one column's picks.
 data Spread { first: Int, last: Int, widest_gap: Int }
@@ -35,36 +47,33 @@ table Visit      | shape: Way {
 }
 
 internal fn Ruler.new(layout: Layout) -> Ruler {
-  ladder = Ladder.new(layout, [])
-  var before = List.filled(ladder.columns.size + 1, at_either_end), after = before
-  for at in 0..ladder.columns.size { before[at + 1] = step_right(ladder, at, none, before[at]) }
-  for at in reverse 0..ladder.columns.size { after[at] = step_left(ladder, at, after[at + 1]) }
-  Ruler { ladder, before, after }
+  floor = Floor.new(layout)
+  count = floor.ladder.columns.size
+  var before = List.filled(count + 1, at_either_end), after = before
+  for at in 0..count { before[at + 1] = floor.step_right(at, none, before[at]) }
+  for at in reverse 0..count { after[at] = floor.step_left(at, after[at + 1]) }
+  Ruler { floor, before, after }
 }
 
 // The length of the shortest route for the first pick, for the first two, and so on, in
 // thousandths. The picks have to be sorted, and in the warehouse.
 internal fn Ruler.measure(self, picks: [Pick]) -> List<Int> {
   first = picks.first() else return []
-  var at = column_of(@ladder, first.aisle), reached = @before[at], spread: Spread? = none
+  var at = @floor.column_of(first.aisle), reached = @before[at], spread: Spread? = none
   var lengths = List<Int>()
   for pick in picks {
-    while at < column_of(@ladder, pick.aisle) {
-      reached = step_right(@ladder, at, spread, reached)
+    while at < @floor.column_of(pick.aisle) {
+      reached = @floor.step_right(at, spread, reached)
       spread = none
       at += 1
     }
 
     spread = widened(spread, pick.depth.units)
-    length = least_sum(step_right(@ladder, at, spread, reached), @after[at + 1])
+    length = least_sum(@floor.step_right(at, spread, reached), @after[at + 1])
     lengths.push(length else panic("some round trip reaches every pick"))
   }
 
   lengths
-}
-
-fn column_of(ladder: Ladder, aisle: Int) -> Int {
-  if ladder.columns[aisle - 1].aisle == aisle { aisle - 1 } else { aisle }
 }
 
 // `depth` is at least as deep as the others.
@@ -73,34 +82,6 @@ fn widened(spread: Spread?, depth: Int) -> Spread {
     else return Spread { first: depth, last: depth, widest_gap: 0 }
 
   Spread { first, last: depth, widest_gap: max(widest_gap, depth - last) }
-}
-
-// From what's walked before a column to what's walked before the next.
-fn step_right(ladder: Ladder, at: Size, spread: Spread?, before: Distances) -> Distances {
-  var next: Distances = [none; 6]
-  for left in Gap.all {
-    walked = before[Int(left)] else continue
-    for right in Gap.all {
-      step = least_step(ladder, at, spread, left, right) else continue
-      next[Int(right)] = lesser(next[Int(right)], walked + step)
-    }
-  }
-
-  next
-}
-
-// From what's walked after a column with no picks to what's walked from it on.
-fn step_left(ladder: Ladder, at: Size, after: Distances) -> Distances {
-  var onward: Distances = [none; 6]
-  for right in Gap.all {
-    walked = after[Int(right)] else continue
-    for left in Gap.all {
-      step = least_step(ladder, at, none, left, right) else continue
-      onward[Int(left)] = lesser(onward[Int(left)], step + walked)
-    }
-  }
-
-  onward
 }
 
 fn least_sum(before: Distances, after: Distances) -> Int? {
@@ -114,18 +95,67 @@ fn least_sum(before: Distances, after: Distances) -> Int? {
   least
 }
 
-// The least that's walked in a column and across the gap on its right, between these two gaps.
-fn least_step(ladder: Ladder, at: Size, spread: Spread?, left: Gap, right: Gap) -> Int? {
-  (column, next) = (ladder.columns[at], ladder.columns[min(at + 1, ladder.columns.size - 1)])
-  var least: Int? = none
-  for visit in Visit.all {
-    if not can_be_walked(ladder, at, left, visit.shape, right) { continue }
-    least = lesser(least, visit.distance(column.length, spread) else continue)
+fn Floor.new(layout: Layout) -> Floor {
+  ladder = Ladder.new(layout, [])
+  Floor {
+    left_of_depot: walkable_moves(ladder, 0),
+    at_depot: walkable_moves(ladder, ladder.depot),
+    right_of_depot: walkable_moves(ladder, ladder.columns.size - 1),
+    ladder,
+  }
+}
+
+fn walkable_moves(ladder: Ladder, at: Size) -> List<Move> {
+  var moves = List<Move>()
+  for left in Gap.all {
+    for visit in Visit.all {
+      for right in Gap.all { moves.push(Move { left, visit, right }) }
+    }
   }
 
-  (try least)
-    + right.front * (next.front_offset - column.front_offset)
-    + right.back * (next.back_offset - column.back_offset)
+  moves.filter(move => can_be_walked(ladder, at, move.left, move.visit.shape, move.right))
+}
+
+fn Floor.moves(self, at: Size) -> [Move] {
+  if at == @ladder.depot { return @at_depot }
+  if at < @ladder.depot { @left_of_depot } else { @right_of_depot }
+}
+
+fn Floor.column_of(self, aisle: Int) -> Int {
+  if @ladder.columns[aisle - 1].aisle == aisle { aisle - 1 } else { aisle }
+}
+
+// From what's walked before a column to what's walked before the next.
+fn Floor.step_right(self, at: Size, spread: Spread?, before: Distances) -> Distances {
+  var next: Distances = [none; 6]
+  for move in @moves(at) {
+    walked = before[Int(move.left)] else continue
+    step = @distance(at, spread, move) else continue
+    next[Int(move.right)] = lesser(next[Int(move.right)], walked + step)
+  }
+
+  next
+}
+
+// From what's walked after a column with no picks to what's walked from it on.
+fn Floor.step_left(self, at: Size, after: Distances) -> Distances {
+  var onward: Distances = [none; 6]
+  for move in @moves(at) {
+    walked = after[Int(move.right)] else continue
+    step = @distance(at, none, move) else continue
+    onward[Int(move.left)] = lesser(onward[Int(move.left)], step + walked)
+  }
+
+  onward
+}
+
+// What a move walks in a column, and across the gap on its right.
+fn Floor.distance(self, at: Size, spread: Spread?, move: Move) -> Int? {
+  columns = @ladder.columns
+  (column, next) = (columns[at], columns[min(at + 1, columns.size - 1)])
+  (try move.visit.distance(column.length, spread))
+    + move.right.front * (next.front_offset - column.front_offset)
+    + move.right.back * (next.back_offset - column.back_offset)
 }
 
 // It's none if the visit would miss a pick, enter for nothing, or go through where there's no

@@ -1,0 +1,59 @@
+#!/bin/sh
+# Runs the built program, $PROGRAM, with a cart, on pick lists of real size and far beyond.
+set -eu
+
+awk 'BEGIN {
+  printf "{\"spacing\": 2.75, \"depot\": 10, \"aisle_lengths\": [50"
+  for (aisle = 2; aisle <= 40; aisle++) printf ", %d", 50 + aisle % 7
+  print "]}"
+}' > layout.json
+
+# The picks are in the last few aisles, and their loads go 1, 2, 0, 1, 2, 0.
+# Usage: try_cart AISLES PICKS CAPACITY SECONDS
+try_cart() {
+  awk -v aisles="$1" -v picks="$2" 'BEGIN {
+    srand(1)
+    for (n = 1; n <= picks; n++) {
+      printf "sku%d,%d,%.3f,%d\n", n, 40 - int(rand() * aisles), rand() * 50, n % 3
+    }
+  }' > rows
+
+  { echo item,aisle,depth,kg; cat rows; } > picks
+  { echo item,aisle,depth,kg; sort -r rows; } > reordered
+  timeout "$4" "$PROGRAM" --capacity "$3" --load kg layout.json picks > trips
+  timeout "$4" "$PROGRAM" --capacity "$3" --load kg layout.json reordered | cmp - trips
+
+  # Every item is picked once.
+  cut -d, -f1 rows | sort > wanted
+  grep -o 'sku[0-9]*' trips | sort | cmp - wanted
+
+  # Each trip carries what its heading says, which fits the cart, and the lengths add up.
+  awk -v capacity="$3" '
+    function exact(number) { return int(number * 1000 + 0.5) }
+    function expect(holds, what) {
+      if (!holds) { print "line " NR " has the wrong " what ": " $0; exit 1 }
+    }
+
+    { gsub(",", "") }
+    $1 == "trip" { expect($2 == ++count, "number"); said = $6; of = $4; carried = walked = 0 }
+    $2 == "along" {
+      walked += exact($1)
+      for (word = 9; word <= NF; word++) carried += substr($word, 4) % 3
+    }
+    $3 == "total" {
+      expect(walked == exact($1), "length")
+      expect(carried == said && carried <= capacity, "load")
+      total += walked
+    }
+    END { expect($1 == "all" && total == exact($3) && count == of, "total") }
+  ' trips
+}
+
+# These should take under a second. The limit is generous, for a slow or busy machine, but a sweep
+# of each run by itself would be far over it.
+for capacity in 2 20 450 899 900; do
+  try_cart 40 900 "$capacity" 3
+  try_cart 1 900 "$capacity" 3
+done
+
+try_cart 40 100000 20 30
