@@ -57,3 +57,4 @@ for capacity in 2 20 450 899 900; do
 done
 
 try_cart 40 100000 20 30
+try_cart 40 100000 100000000000000 30

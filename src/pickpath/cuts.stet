@@ -3,17 +3,39 @@ import ./cart { Load, LoadedPick, count_that_fit, without_loads }
 import ./layout { Layout }
 import ./runs { Ruler }
 
-// A way to cut the list from some pick on. Its first trip stops before the pick at `end`, and the
-// best cut from there has the other trips. `length` is that of them all, in thousandths.
-internal data Cut { end: Size, length: i128, trip_count: Int }
+// The picks for one trip, and the length of their shortest route, in thousandths.
+internal data Run { picks: List<LoadedPick>, length: Int }
 
-// The best cut from each pick on, and then one with no trips for the end of the list. The picks
-// have to be sorted, and to pass `check_cart`.
-//
-// This goes from the end so that the trips can be read from the start, which lets the first trip
-// settle a tie.
-internal fn best_cuts(layout: Layout, picks: [LoadedPick], capacity: Load) -> List<Cut> {
-  (ruler, places) = (Ruler.new(layout), without_loads(picks))
+// A way to cut the list from some pick on. Its first trip stops before the pick at `end`, and the
+// best cut from there has the other trips. `length` is that of them all.
+data Cut { end: Size, length: i128, trip_count: Int }
+
+// The picks have to be sorted, and to pass `check_cart`.
+internal fn best_runs(layout: Layout, picks: [LoadedPick], capacity: Load) -> List<Run> {
+  if picks.is_empty() { return [] }
+
+  // Several trips are one route too, so they're never shorter than a single trip, if that fits.
+  ruler = Ruler.new(layout)
+  if count_that_fit(picks, capacity) == picks.size {
+    return [Run { picks, length: ruler.measure(without_loads(picks))[picks.size - 1] }]
+  }
+
+  cuts = best_cuts(ruler, picks, capacity)
+  var runs = List<Run>(), start = 0
+  while start < picks.size {
+    end = cuts[start].end
+    runs.push(Run { picks: picks[start..end], length: Int(cuts[start].length - cuts[end].length) })
+    start = end
+  }
+
+  runs
+}
+
+// The best cut from each pick on, and then one with no trips for the end of the list. This goes
+// from the end so that the trips can be read from the start, which lets the first trip settle a
+// tie.
+fn best_cuts(ruler: Ruler, picks: [LoadedPick], capacity: Load) -> List<Cut> {
+  places = without_loads(picks)
   var cuts = List.filled(picks.size + 1, Cut { end: picks.size, length: 0, trip_count: 0 })
   for start in reverse 0..picks.size {
     reach = start + count_that_fit(picks[start..], capacity)

@@ -8,7 +8,7 @@
 pub module
 
 import ./cart { check_cart, without_loads }
-import ./cuts { best_cuts }
+import ./cuts { Run, best_runs }
 import ./ladder { Ladder }
 import ./layout
 import ./picks { check_picks }
@@ -118,25 +118,18 @@ pub fn plan_trips(layout: Layout, picks: [LoadedPick], capacity: Load) -> Itiner
 fn trips_for_sorted(layout: Layout, sorted_picks: [LoadedPick], capacity: Load) -> Itinerary {
   check_cart(layout, sorted_picks, capacity)
 
-  best = best_cuts(layout, sorted_picks, capacity)
-  if best[0].length > cart.max_trips_length.units { fail TripError.too_long }
+  runs = best_runs(layout, sorted_picks, capacity)
+  length = runs.sum(run => i128(run.length))
+  if length > cart.max_trips_length.units { fail TripError.too_long }
 
-  var trips = List<Trip>(), start = 0
-  while start < sorted_picks.size {
-    end = best[start].end
-    trip = trip_for(layout, sorted_picks[start..end])
-    if trip.route.length.units != best[start].length - best[end].length {
-      panic("a trip is as long as it was measured to be")
-    }
-
-    trips.push(trip)
-    start = end
-  }
-
-  Itinerary { trips, length: Length.units(Int(best[0].length)) }
+  Itinerary { trips: runs.map(run => trip_for(layout, run)), length: Length.units(Int(length)) }
 }
 
-fn trip_for(layout: Layout, picks: [LoadedPick]) -> Trip {
-  route = shortest_route(layout, without_loads(picks)) catch _ { panic("the picks were checked") }
-  Trip { route, load: picks.sum(loaded => loaded.load), picks }
+fn trip_for(layout: Layout, run: Run) -> Trip {
+  route = shortest_route(layout, without_loads(run.picks)) catch _ {
+    panic("the picks were checked")
+  }
+
+  if route.length.units != run.length { panic("a trip is as long as its run was measured to be") }
+  Trip { route, load: run.picks.sum(loaded => loaded.load), picks: run.picks }
 }
