@@ -1,4 +1,5 @@
 // What a cart takes, and the trips that it makes.
+import ./cart_rules { is_in_order, is_true_of, load_of, makes_sense }
 import ./layout { Layout, Length, show }
 import ./picks { Pick, PickError, check_picks }
 import ./route { Route }
@@ -55,6 +56,12 @@ pub fn without_loads(picks: [LoadedPick]) -> List<Pick> { picks.map(loaded => lo
 
 // Fails unless the cart could fetch each pick by itself.
 pub fn check_cart(layout: Layout, picks: [LoadedPick], capacity: Load) {
+  proved require is_in_order(picks)
+  claim succeeds == makes_sense(layout, picks, capacity)
+  claim if fails error {
+    error is not :too_long and is_true_of(error, layout, picks, capacity)
+  }
+
   if not is_capacity(capacity) { fail TripError.bad_capacity(capacity) }
   if picks.first_where(loaded => loaded.load < 0) is some(negative) {
     fail TripError.negative_load(negative)
@@ -68,8 +75,15 @@ pub fn check_cart(layout: Layout, picks: [LoadedPick], capacity: Load) {
 
 // How many of the first picks fit the cart together.
 pub fn count_that_fit(picks: [LoadedPick], capacity: Load) -> Size {
+  proved require capacity >= 0
+  claim result <= picks.size
+    and every count in 0..=result { load_of(picks[..count]) <= capacity.units }
+  claim result == picks.size or load_of(picks[..result + 1]) > capacity.units
+
   var room = capacity
   for count, loaded in picks {
+    invariant room.units == capacity.units - load_of(picks[..count])
+
     if loaded.load > room { return count }
     room -= loaded.load
   }

@@ -1,5 +1,8 @@
 // Chooses where to cut a sorted pick list into trips.
-import ./cart { Load, LoadedPick, count_that_fit, without_loads }
+part proofs/cartloads
+
+import ./cart { Load, LoadedPick, Trip, count_that_fit, without_loads }
+import ./cart_rules { load_of, makes_sense }
 import ./layout { Layout }
 import ./runs { Ruler }
 
@@ -12,6 +15,10 @@ data Cut { end: Size, length: i128, trip_count: Int }
 
 // The picks have to be sorted, and to pass `check_cart`.
 internal fn best_runs(layout: Layout, picks: [LoadedPick], capacity: Load) -> List<Run> {
+  proved require makes_sense(layout, picks, capacity)
+  claim result.flat_map(run => run.picks) == picks
+  claim every run in result { run.picks.size > 0 and load_of(run.picks) <= capacity.units }
+
   if picks.is_empty() { return [] }
 
   // Several trips are one route too, so they're never shorter than a single trip, if that fits.
@@ -23,6 +30,9 @@ internal fn best_runs(layout: Layout, picks: [LoadedPick], capacity: Load) -> Li
   cuts = best_cuts(ruler, picks, capacity)
   var runs = List<Run>(), start = 0
   while start < picks.size {
+    invariant 0 <= start <= picks.size and runs.flat_map(run => run.picks) == picks[..start]
+    invariant every run in runs { run.picks.size > 0 and load_of(run.picks) <= capacity.units }
+
     end = cuts[start].end
     runs.push(Run { picks: picks[start..end], length: Int(cuts[start].length - cuts[end].length) })
     start = end
@@ -35,9 +45,15 @@ internal fn best_runs(layout: Layout, picks: [LoadedPick], capacity: Load) -> Li
 // from the end so that the trips can be read from the start, which lets the first trip settle a
 // tie.
 fn best_cuts(ruler: Ruler, picks: [LoadedPick], capacity: Load) -> List<Cut> {
+  proved require capacity >= 0
+  claim result.size == picks.size + 1
+  claim every start in 0..picks.size { fits(picks, capacity, start, result[start].end) }
+
   places = without_loads(picks)
   var cuts = List.filled(picks.size + 1, Cut { end: picks.size, length: 0, trip_count: 0 })
   for start in reverse 0..picks.size {
+    invariant every later in start..picks.size { fits(picks, capacity, later, cuts[later].end) }
+
     reach = start + count_that_fit(picks[start..], capacity)
     cuts[start] = best_cut(start, ruler.measure(places[start..reach]), cuts)
   }
@@ -47,6 +63,8 @@ fn best_cuts(ruler: Ruler, picks: [LoadedPick], capacity: Load) -> List<Cut> {
 
 // `lengths` has the length of a trip from `start` with one pick, with two, and so on.
 fn best_cut(start: Size, lengths: [Int], cuts: [Cut]) -> Cut {
+  claim start < result.end <= start + lengths.size
+
   var best: Cut? = none
   for last, length in lengths {
     end = start + last + 1

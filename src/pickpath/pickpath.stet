@@ -8,6 +8,7 @@
 pub module
 
 import ./cart { check_cart, without_loads }
+import ./cart_rules
 import ./cuts { Run, best_runs }
 import ./ladder { Ladder }
 import ./layout
@@ -111,21 +112,72 @@ fn route_for_sorted(layout: Layout, sorted_picks: [Pick]) -> Route {
 // Splits the picks into trips that each fit the cart. README.md gives the rule, and its limit.
 pub fn plan_trips(layout: Layout, picks: [LoadedPick], capacity: Load) -> Itinerary
     fails TripError {
+  spec order = picks.sorted()
+
+  // A refusal's reason is true, and is the first that applies.
+  claim if succeeds { cart_rules.makes_sense(layout, picks, capacity) }
+  claim if fails error { cart_rules.is_true_of(error, layout, order, capacity) }
+
+  // Each pick is on exactly one trip, and they go by aisle, depth, name and load.
+  claim if succeeds {
+    carried = result.trips.flat_map(trip => trip.picks)
+    is_permutation(carried, picks) and cart_rules.is_in_order(carried)
+  }
+
+  // Each trip's route collects its picks, and no trip overloads the cart.
+  claim if succeeds { cart_rules.is_cut_of(layout, order, capacity, result.trips) }
+
+  // The trips add up to the total, which is within its limit.
+  claim if succeeds {
+    result.length.units == cart_rules.length_of(result.trips) <= cart_rules.promised_length
+  }
+
   // Nothing after this line sees the order that the picks came in.
   trips_for_sorted(layout, picks.sorted(), capacity)
 }
 
+// The same picks and loads in another order give the same trips, or the same error.
+pub proof fn order_is_ignored_in_trips(
+  layout: Layout,
+  picks: [LoadedPick],
+  reordered: [LoadedPick],
+  capacity: Load,
+) {
+  require is_permutation(picks, reordered)
+  claim if plan_trips(layout, picks, capacity) returns itinerary {
+    plan_trips(layout, reordered, capacity) returns other and itinerary == other
+  }
+
+  claim if plan_trips(layout, picks, capacity) fails error {
+    plan_trips(layout, reordered, capacity) fails other and error == other
+  }
+}
+
 fn trips_for_sorted(layout: Layout, sorted_picks: [LoadedPick], capacity: Load) -> Itinerary {
+  proved require cart_rules.is_in_order(sorted_picks)
+  claim if fails error { cart_rules.is_true_of(error, layout, sorted_picks, capacity) }
+  claim if succeeds {
+    cart_rules.makes_sense(layout, sorted_picks, capacity)
+      and cart_rules.is_cut_of(layout, sorted_picks, capacity, result.trips)
+      and result.length.units == cart_rules.length_of(result.trips) <= cart_rules.promised_length
+  }
+
   check_cart(layout, sorted_picks, capacity)
 
   runs = best_runs(layout, sorted_picks, capacity)
   length = runs.sum(run => i128(run.length))
   if length > cart.max_trips_length.units { fail TripError.too_long }
 
-  Itinerary { trips: runs.map(run => trip_for(layout, run)), length: Length.units(Int(length)) }
+  trips = runs.map(run => trip_for(layout, run))
+  proof cuts.trips_carry_the_runs(runs, trips)
+  Itinerary { trips, length: Length.units(Int(length)) }
 }
 
 fn trip_for(layout: Layout, run: Run) -> Trip {
+  claim result.picks == run.picks and result.load.units == cart_rules.load_of(run.picks)
+  claim rules.is_route(layout, cart_rules.places_of(run.picks), result.route.steps)
+  claim result.route.length.units == rules.distance(result.route.steps) == run.length
+
   route = shortest_route(layout, without_loads(run.picks)) catch _ {
     panic("the picks were checked")
   }

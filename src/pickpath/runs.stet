@@ -58,6 +58,8 @@ internal fn Ruler.new(layout: Layout) -> Ruler {
 // The length of the shortest route for the first pick, for the first two, and so on, in
 // thousandths. The picks have to be sorted, and in the warehouse.
 internal fn Ruler.measure(self, picks: [Pick]) -> List<Int> {
+  claim result.size == picks.size
+
   first = picks.first() else return []
   var at = @floor.column_of(first.aisle), reached = @before[at], spread: Spread? = none
   var lengths = List<Int>()
