@@ -2,9 +2,10 @@
 part proofs/cartloads
 
 import ./cart { Load, LoadedPick, Trip, count_that_fit, without_loads }
-import ./cart_rules { load_of, makes_sense }
+import ./cart_rules { is_in_order, load_of, makes_sense, places_of }
+import ./ladder { are_sorted_picks }
 import ./layout { Layout }
-import ./runs { Ruler }
+import ./runs { Ruler, is_by_aisle }
 
 // The picks for one trip, and the length of their shortest route, in thousandths.
 internal data Run { picks: List<LoadedPick>, length: Int }
@@ -13,21 +14,21 @@ internal data Run { picks: List<LoadedPick>, length: Int }
 // best cut from there has the other trips. `length` is that of them all.
 data Cut { end: Size, length: i128, trip_count: Int }
 
-// The picks have to be sorted, and to pass `check_cart`.
 internal fn best_runs(layout: Layout, picks: [LoadedPick], capacity: Load) -> List<Run> {
-  proved require makes_sense(layout, picks, capacity)
+  proved require makes_sense(layout, picks, capacity), is_in_order(picks)
   claim result.flat_map(run => run.picks) == picks
   claim every run in result { run.picks.size > 0 and load_of(run.picks) <= capacity.units }
 
   if picks.is_empty() { return [] }
 
   // Several trips are one route too, so they're never shorter than a single trip, if that fits.
-  ruler = Ruler.new(layout)
   if count_that_fit(picks, capacity) == picks.size {
-    return [Run { picks, length: ruler.measure(without_loads(picks))[picks.size - 1] }]
+    proof can_be_measured(layout, picks, capacity, 0, picks.size)
+    lengths = Ruler.new(layout).measure(without_loads(picks))
+    return [Run { picks, length: lengths[picks.size - 1] }]
   }
 
-  cuts = best_cuts(ruler, picks, capacity)
+  cuts = best_cuts(layout, picks, capacity)
   var runs = List<Run>(), start = 0
   while start < picks.size {
     invariant 0 <= start <= picks.size and runs.flat_map(run => run.picks) == picks[..start]
@@ -44,17 +45,18 @@ internal fn best_runs(layout: Layout, picks: [LoadedPick], capacity: Load) -> Li
 // The best cut from each pick on, and then one with no trips for the end of the list. This goes
 // from the end so that the trips can be read from the start, which lets the first trip settle a
 // tie.
-fn best_cuts(ruler: Ruler, picks: [LoadedPick], capacity: Load) -> List<Cut> {
-  proved require capacity >= 0
+fn best_cuts(layout: Layout, picks: [LoadedPick], capacity: Load) -> List<Cut> {
+  proved require makes_sense(layout, picks, capacity), is_in_order(picks)
   claim result.size == picks.size + 1
   claim every start in 0..picks.size { fits(picks, capacity, start, result[start].end) }
 
-  places = without_loads(picks)
+  (ruler, places) = (Ruler.new(layout), without_loads(picks))
   var cuts = List.filled(picks.size + 1, Cut { end: picks.size, length: 0, trip_count: 0 })
   for start in reverse 0..picks.size {
     invariant every later in start..picks.size { fits(picks, capacity, later, cuts[later].end) }
 
     reach = start + count_that_fit(picks[start..], capacity)
+    proof can_be_measured(layout, picks, capacity, start, reach)
     cuts[start] = best_cut(start, ruler.measure(places[start..reach]), cuts)
   }
 

@@ -14,3 +14,15 @@ internal proof fn trips_carry_the_runs(runs: [Run], trips: [Trip]) {
     trips_carry_the_runs(runs[..runs.size - 1], trips[..runs.size - 1])
   }
 }
+
+proof fn can_be_measured(
+  layout: Layout,
+  picks: [LoadedPick],
+  capacity: Load,
+  start: Int,
+  end: Int,
+) {
+  require makes_sense(layout, picks, capacity), is_in_order(picks), 0 <= start <= end <= picks.size
+  claim are_sorted_picks(layout, places_of(picks)[start..end]),
+    is_by_aisle(places_of(picks)[start..end])
+}

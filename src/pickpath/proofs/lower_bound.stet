@@ -59,16 +59,16 @@ spec fn way_distance(way: Way, length: Int) -> Int {
 }
 
 // The first depth in a column that the trip never passes, or else the column's length.
-spec fn split(ladder: Ladder, legs: [Leg], at: Int) -> Int {
+internal spec fn split(ladder: Ladder, legs: [Leg], at: Int) -> Int {
   first_unpassed(legs, at, 0, length_of(ladder, at))
 }
 
-spec fn goes_through(ladder: Ladder, legs: [Leg], at: Int) -> Bool {
+internal spec fn goes_through(ladder: Ladder, legs: [Leg], at: Int) -> Bool {
   length_of(ladder, at) > 0 and split(ladder, legs, at) == length_of(ladder, at)
 }
 
 // Whether the trip joins a column's two ends, in it or to the left of it.
-spec fn joins(ladder: Ladder, legs: [Leg], at: Int) -> Bool {
+internal spec fn joins(ladder: Ladder, legs: [Leg], at: Int) -> Bool {
   decreases at + 1
 
   if at < 0 { return false }
@@ -77,7 +77,7 @@ spec fn joins(ladder: Ladder, legs: [Leg], at: Int) -> Bool {
 }
 
 // An odd number of crossings comes down to one, and an even number to two or none.
-spec fn gap_after(ladder: Ladder, legs: [Leg], at: Int) -> Gap {
+internal spec fn gap_after(ladder: Ladder, legs: [Leg], at: Int) -> Gap {
   (front, back) = (fronts(legs, at), backs(legs, at))
   if front % 2 == 1 { return :both_once }
   if front == 0 {
@@ -139,7 +139,7 @@ proof fn bound_extends_for(ladder: Ladder, legs: [Leg], at: Size, way: Way, row:
   prove if at + 1 == ladder.columns.size { fronts(legs, at) == 0 and backs(legs, at) == 0 }
 }
 
-proof fn gap_is_no_longer(ladder: Ladder, legs: [Leg], at: Size) {
+internal proof fn gap_is_no_longer(ladder: Ladder, legs: [Leg], at: Size) {
   spec gap = gap_after(ladder, legs, at)
 
   require is_trip(ladder, legs)
@@ -161,7 +161,7 @@ proof fn fewer_times(few: Int, many: Int, length: Int) {
   claim 0 <= few * length <= many * length
 }
 
-proof fn way_is_no_longer(ladder: Ladder, legs: [Leg], at: Size, way: Way) {
+internal proof fn way_is_no_longer(ladder: Ladder, legs: [Leg], at: Size, way: Way) {
   spec (length, unpassed) = (length_of(ladder, at), split(ladder, legs, at))
 
   require is_trip(ladder, legs), comes_down_to(ladder, legs, at, way)
@@ -191,7 +191,7 @@ proof fn way_is_no_longer(ladder: Ladder, legs: [Leg], at: Size, way: Way) {
   }
 }
 
-proof fn trip_can_be_walked(ladder: Ladder, legs: [Leg], at: Size, way: Way) {
+internal proof fn trip_can_be_walked(ladder: Ladder, legs: [Leg], at: Size, way: Way) {
   spec (left, right) = (gap_after(ladder, legs, at - 1), gap_after(ladder, legs, at))
 
   require is_trip(ladder, legs), comes_down_to(ladder, legs, at, way)

@@ -5,6 +5,7 @@ import ../layout { Aisle, Layout, Length }
 import ../picks { Pick }
 import ../route { Point, Step }
 import ../rules { depth_of, is_point, is_route, keeps_to_corridor, offset_of }
+import ./shapes { column_of, extra_columns }
 import ./trips { Leg, is_leg, is_trip, part_from, visits, walked_from }
 
 pub spec fn is_ladder_of(layout: Layout, picks: [Pick], ladder: Ladder) -> Bool {
@@ -76,6 +77,42 @@ pub proof fn bound_carries_over(layout: Layout, picks: [Pick], ladder: Ladder, l
   } by {
     route_is_trip(layout, picks, ladder, steps)
     lengths_agree(layout, ladder, steps)
+  }
+}
+
+// The trip comes to each of these picks, though they needn't be stops of the ladder.
+pub spec fn is_trip_to(ladder: Ladder, picks: [Pick], legs: [Leg]) -> Bool {
+  is_trip(ladder, legs) and every pick in picks {
+    visits(ladder, legs, column_of(ladder, pick.aisle), pick.depth.units)
+  }
+}
+
+// The same as `bound_carries_over`, from a ladder that has no stop but the depot.
+pub proof fn bare_bound_carries_over(
+  layout: Layout,
+  picks: [Pick],
+  ladder: Ladder,
+  length: Length,
+) {
+  require is_ladder_of(layout, [], ladder)
+  require ladder.columns.size == layout.aisles.size + extra_columns(ladder)
+  require every legs: List<Leg> {
+    if is_trip_to(ladder, picks, legs) { length.units <= walked_from(ladder, legs, 0) }
+  }
+
+  claim rules.no_route_is_shorter(layout, picks, length)
+
+  prove every steps: List<Step> {
+    if is_route(layout, picks, steps) { rules.distance(steps) >= length.units }
+  } by {
+    spec legs = legs_of(layout, ladder, steps)
+    route_is_trip(layout, picks, ladder, steps)
+    lengths_agree(layout, ladder, steps)
+    prove every pick in picks {
+      visits(ladder, legs, column_of(ladder, pick.aisle), pick.depth.units)
+    } by {
+      pick_is_visited(layout, picks, ladder, steps, pick)
+    }
   }
 }
 
