@@ -76,5 +76,25 @@ pub spec fn is_true_of(
           and (loaded.load <= capacity or is_no_later(bad, loaded))
       }
     :too_long => makes_sense(layout, picks, capacity)
+      and no_cut_is_shorter(layout, picks, capacity, promised_length + 1)
   }
+}
+
+// This covers every way to cut the list, with any routes at all for its trips.
+pub spec fn no_cut_is_shorter(
+  layout: Layout,
+  order: [LoadedPick],
+  capacity: Load,
+  length: Int,
+) -> Bool {
+  every trips: List<Trip> {
+    if is_cut_of(layout, order, capacity, trips) and fit_in_memory(trips) {
+      length_of(trips) >= length
+    }
+  }
+}
+
+// All of their steps fit in one list, as one route's do in `no_route_is_shorter`.
+pub spec fn fit_in_memory(trips: [Trip]) -> Bool {
+  trips.flat_map(trip => trip.route.steps).size <= 1 << 48
 }

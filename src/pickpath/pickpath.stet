@@ -124,12 +124,22 @@ pub fn plan_trips(layout: Layout, picks: [LoadedPick], capacity: Load) -> Itiner
     is_permutation(carried, picks) and cart_rules.is_in_order(carried)
   }
 
-  // Each trip's route collects its picks, and no trip overloads the cart.
+  // Each trip's route is a shortest one for its picks, and no trip overloads the cart.
   claim if succeeds { cart_rules.is_cut_of(layout, order, capacity, result.trips) }
+  claim if succeeds {
+    every trip in result.trips {
+      rules.no_route_is_shorter(layout, cart_rules.places_of(trip.picks), trip.route.length)
+    }
+  }
 
   // The trips add up to the total, which is within its limit.
   claim if succeeds {
     result.length.units == cart_rules.length_of(result.trips) <= cart_rules.promised_length
+  }
+
+  // No other way to cut that order walks less.
+  claim if succeeds {
+    cart_rules.no_cut_is_shorter(layout, order, capacity, result.length.units)
   }
 
   // Nothing after this line sees the order that the picks came in.
@@ -160,6 +170,13 @@ fn trips_for_sorted(layout: Layout, sorted_picks: [LoadedPick], capacity: Load) 
     cart_rules.makes_sense(layout, sorted_picks, capacity)
       and cart_rules.is_cut_of(layout, sorted_picks, capacity, result.trips)
       and result.length.units == cart_rules.length_of(result.trips) <= cart_rules.promised_length
+      and cart_rules.no_cut_is_shorter(layout, sorted_picks, capacity, result.length.units)
+  }
+
+  claim if succeeds {
+    every trip in result.trips {
+      rules.no_route_is_shorter(layout, cart_rules.places_of(trip.picks), trip.route.length)
+    }
   }
 
   check_cart(layout, sorted_picks, capacity)
@@ -177,6 +194,7 @@ fn trip_for(layout: Layout, run: Run) -> Trip {
   claim result.picks == run.picks and result.load.units == cart_rules.load_of(run.picks)
   claim rules.is_route(layout, cart_rules.places_of(run.picks), result.route.steps)
   claim result.route.length.units == rules.distance(result.route.steps) == run.length
+  claim rules.no_route_is_shorter(layout, cart_rules.places_of(run.picks), result.route.length)
 
   route = shortest_route(layout, without_loads(run.picks)) catch _ {
     panic("the picks were checked")
