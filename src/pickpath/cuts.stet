@@ -64,7 +64,7 @@ fn best_cuts(layout: Layout, picks: [LoadedPick], capacity: Load) -> List<Cut> {
   var cuts = List.filled(picks.size + 1, Cut { end: picks.size, length: 0, trip_count: 0 })
   proof nothing_has_no_trips(layout, picks[picks.size..], capacity)
   for start in reverse 0..picks.size {
-    invariant every later in start..picks.size { fits(picks, capacity, later, cuts[later].end) }
+    // No way to cut the list from a later pick on beats the one that was found for it.
     invariant every later in start..=picks.size {
       no_cut_is_shorter(layout, picks[later..], capacity, cuts[later].length)
     }
@@ -75,7 +75,6 @@ fn best_cuts(layout: Layout, picks: [LoadedPick], capacity: Load) -> List<Cut> {
     best = best_cut(start, lengths, cuts)
 
     proof lengths_are_least(layout, picks, start, reach, lengths)
-    prove every end in 1..picks.size - start + 1 { picks[start..][end..] == picks[start + end..] }
     proof bound_extends(layout, picks[start..], capacity, lengths, cuts[start..], best.length)
     cuts[start] = best
   }

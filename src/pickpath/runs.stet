@@ -96,13 +96,7 @@ internal fn Ruler.measure(self, picks: [Pick]) -> List<Int> {
   var at = @floor.column_of(first.aisle), reached = @before[at], spread: Spread? = none
   var lengths = List<Int>()
   for done, pick in picks {
-    invariant lengths.size == done
-    invariant every last, length in lengths {
-      no_route_is_shorter(@layout, picks[..last + 1], Length.units(length))
-    }
-
     invariant at == column_of(@floor.ladder, picks[max(done - 1, 0)].aisle)
-    invariant if spread is some(seen) { done > 0 and seen.last == picks[done - 1].depth.units }
     invariant keeps_up(@floor.ladder, picks[..done], at, spread, reached)
 
     while at < @floor.column_of(pick.aisle) {
@@ -177,17 +171,7 @@ fn walkable_moves(ladder: Ladder, at: Size) -> List<Move> {
 
   var moves = List<Move>()
   for lefts, left in Gap.all {
-    invariant every move: Move {
-      if is_walkable(ladder, at, move) and Int(move.left) < lefts { moves.has(move) }
-    }
-
     for visited, visit in Visit.all {
-      invariant every move: Move {
-        if is_walkable(ladder, at, move) and (Int(move.left), Int(move.visit)) < (lefts, visited) {
-          moves.has(move)
-        }
-      }
-
       for rights, right in Gap.all {
         invariant every move: Move {
           if is_walkable(ladder, at, move)

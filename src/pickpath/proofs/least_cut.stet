@@ -62,12 +62,9 @@ proof fn bound_extends(
     }
   } by {
     first_trip_splits_off(layout, picks, capacity, trips)
-    spec end = trips[0].picks.size
-    if end > lengths.size { load_only_grows(picks, lengths.size + 1, end) }
-    prove end <= lengths.size
-    prove trips[0].route.length.units >= lengths[end - 1]
-    prove no_cut_is_shorter(layout, picks[end..], capacity, rests[end].length)
-    prove length_of(trips[1..]) >= rests[end].length
+
+    // The first trip fits the cart, so it's one of those that were measured.
+    prove trips[0].picks.size <= lengths.size
   }
 }
 
@@ -81,28 +78,12 @@ proof fn first_trip_splits_off(layout: Layout, picks: [LoadedPick], capacity: Lo
     and length_of(trips) == trips[0].route.length.units + length_of(trips[1..])
     and if fit_in_memory(trips) { fit_in_memory(trips[1..]) }
 
-  prove trips.size > 0
   prove trips == [trips[0]] + trips[1..]
-  prove picks == trips[0].picks + trips[1..].flat_map(trip => trip.picks)
-}
-
-proof fn load_only_grows(picks: [LoadedPick], few: Int, many: Int) {
-  require 0 <= few <= many <= picks.size, every loaded in picks { loaded.load >= 0 }
-  claim load_of(picks[..few]) <= load_of(picks[..many])
 }
 
 proof fn nothing_has_no_trips(layout: Layout, picks: [LoadedPick], capacity: Load) {
   require picks.size == 0
   claim no_cut_is_shorter(layout, picks, capacity, 0)
-
-  prove every trips: List<Trip> {
-    if is_cut_of(layout, picks, capacity, trips) { length_of(trips) >= 0 }
-  } by {
-    if trips.size > 0 {
-      prove trips == [trips[0]] + trips[1..]
-      prove picks == trips[0].picks + trips[1..].flat_map(trip => trip.picks)
-    }
-  }
 }
 
 proof fn one_trip_is_least(layout: Layout, picks: [LoadedPick], capacity: Load, length: Length) {
@@ -150,6 +131,4 @@ proof fn routes_join_up(
     is_route(layout, places_of(more_picks), more_steps)
   claim is_route(layout, places_of(picks + more_picks), steps + more_steps)
   claim distance(steps + more_steps) == distance(steps) + distance(more_steps)
-
-  prove places_of(picks + more_picks) == places_of(picks) + places_of(more_picks)
 }

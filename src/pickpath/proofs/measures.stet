@@ -91,7 +91,6 @@ proof fn keeps_up_with_pick(
       covers(ladder, legs, at, spread) and is_bound_before(ladder, legs, at, reached)
     }
   } by {
-    prove is_trip_to(ladder, picks[..picks.size - 1], legs)
     covers_wider(ladder, legs, at, narrower, picks[picks.size - 1].depth.units, spread)
   }
 }

@@ -1,6 +1,6 @@
 // Why a trip's walking in any column comes down to one of the floor's moves, which crosses the same
-// gaps and is no longer. The sweep's lower bound has shown that for its own ways, so this just adds
-// the stops at which the trip turns back to the ladder, and uses that.
+// gaps and is no longer. The sweep's lower bound shows that for a ladder that has the picks as its
+// stops, so this makes stops of the two picks where the trip may turn back, and uses that.
 part of runs
 
 spec fn is_floor(floor: Floor) -> Bool {
@@ -105,9 +105,6 @@ proof fn is_listed(floor: Floor, at: Size, move: Move) {
   require is_floor(floor), is_walkable(ladder, at, move)
 
   claim floor.moves(at).has(move)
-
-  prove if at < ladder.depot { is_walkable(ladder, 0, move) }
-  prove if at > ladder.depot { is_walkable(ladder, ladder.columns.size - 1, move) }
 }
 
 spec fn stops_only_at_depot(ladder: Ladder, at: Size) -> Bool {
@@ -167,7 +164,6 @@ proof fn dip_matches(ladder: Ladder, legs: [Leg], at: Size, near: Int?, far: Int
 
   prove is_trip(marked, legs)
   joins_alike(ladder, marked, legs, at)
-  joins_alike(ladder, marked, legs, at - 1)
   sweep.trip_can_be_walked(marked, legs, at, way)
   sweep.way_is_no_longer(marked, legs, at, way)
 }
