@@ -128,6 +128,11 @@ trips, and the first that applies is reported:
 3. A pick that's too much for the cart, the first in the order above.
 4. A least total above 10^15.
 
+900 picks in 40 aisles take under 0.2 s, whatever the capacity, and a million picks with 20 to a
+cart take about 11 s. Unless the whole list fits, the time grows with the number of picks times the
+number that fit the cart, so 10,000 picks with 5,000 to a cart take about 15 s. It also grows with
+the number of trips times the number of aisles, so 900 trips in 10,000 aisles take about 5 s.
+
 ## The library
 
 The library is the folder src/pickpath, which does no input or output. Copy it into your project,
@@ -180,11 +185,12 @@ None of that depends on the order of the pick list.
 
 ## What's proved, and what's tested
 
-The claims are on `shortest_route`, `Layout.new` and `Layout.evenly_spaced`, and
-src/pickpath/rules.stet says what they mean by a route. They cover every call of those three that
-doesn't run out of memory. Nothing about the command is proved.
+The claims are on `shortest_route`, `plan_trips`, `Layout.new` and `Layout.evenly_spaced`. In
+src/pickpath, rules.stet says what they mean by a route, and cart_rules.stet by a way to cut a list.
+Nothing about the command is proved.
 
-**Proved**
+**Proved of routes and layouts,** for every call of `shortest_route`, `Layout.new` or
+`Layout.evenly_spaced` that doesn't run out of memory
 - Each of those calls ends, and never panics. If every pick is in the warehouse, there's a route.
 - The route starts and ends at the depot, and each step keeps to one corridor, so it never cuts
   through shelves.
@@ -202,7 +208,29 @@ doesn't run out of memory. Nothing about the command is proved.
 
 Each route is also checked before it's returned, and that check is proved to pass.
 
+**Proved of cartloads,** for every call of `plan_trips` that gives trips or an error
+- Each pick is on exactly one trip, and the trips carry the picks in the rule's order.
+- A trip's load is the sum of its picks' loads, and is no more than the cart takes.
+- A trip's route is a round trip along the corridors that collects just its picks, and no route for
+  them is shorter.
+- No other way to cut that order walks less, whatever routes its trips take.
+- Each trip's steps add up to exactly its length, and the trips to exactly the total.
+- There are trips only if the capacity is allowed, every pick is in the warehouse, every load is
+  from 0 to the capacity, and the total is at most 10^15.
+- An error's reason is true, is the first that applies, and names the first such pick. `:too_long`
+  means that every way to cut is above 10^15.
+- The same picks and loads in another order give the same trips, or the same error.
+
+The cuts are chosen by a quick measure of each run, which is proved never to be too long. That it
+isn't too short is checked on every call, for the trips that are returned, and the call panics if it
+is. The least total and the exact sum rest on that check.
+
 **Only tested**
+- That `plan_trips` ends and doesn't panic, which includes passing that check. The quick measure is
+  compared with the route of every run, on up to 16 aisles and 14 picks.
+- Which of several shortest ways to cut wins, and that a trip's route breaks ties as its picks alone
+  would. The trips are compared with a search of every way to cut up to 9 picks, and with a quicker
+  model on up to 40.
 - Which of several shortest routes wins, when each item is collected, and where a step ends. The
   rule above is compared with a search of every way to walk up to 4 aisles and 6 picks, and with a
   quicker model of it on up to 150 aisles and 900 picks.

@@ -89,3 +89,12 @@ test "of many faults, the first kind is reported, for the first pick in order" (
     expect plan_trips(four_aisles(), picks, 25) fails error and "{error}" == message
   }
 }
+
+test "only neighbors share a trip, even if others would walk less" {
+  picks = [loaded("a", 1, 1, 1), loaded("b", 1, 20, 1), loaded("c", 2, 1, 1), loaded("d", 2, 20, 1)]
+  expect plan_trips(four_aisles(), picks, 2).length == 86
+
+  deep = plan_trips(four_aisles(), [picks[1], picks[3]], 2)
+  shallow = plan_trips(four_aisles(), [picks[0], picks[2]], 2)
+  expect deep.length + shallow.length == 56
+}
