@@ -1,5 +1,5 @@
 import random
-import ./pickpath { plan_trips }
+import ./pickpath { plan_trips, shortest_route }
 
 fn loaded(item: Str, aisle: Int, depth: Length, load: Load) -> LoadedPick {
   LoadedPick { pick: Pick { aisle, depth, item }, load }
@@ -35,6 +35,30 @@ test "the least length wins, even if it needs more trips" {
 test "on a tie, the trips are fewest, and then the earlier ones have the most picks" {
   picks = ["a", "b", "c", "d", "e"].map(item => loaded(item, 1, 0, 1))
   expect outline(plan_trips(four_aisles(), picks, 2)) == "a b (2), c d (2), e (1)"
+}
+
+// Such a tie is too rare for the drawn tests to meet.
+test "on a tie, fewer trips beat more picks on the first trip" {
+  layout = Layout.evenly_spaced([4, 4, 4], 1, 1)
+  places: List<(Int, Length)> = [
+    (1, 0),
+    (1, 0),
+    (1, 1),
+    (1, 4),
+    (2, 0),
+    (2, 2),
+    (2, 2),
+    (2, 4),
+    (2, 4),
+    (3, 1),
+  ]
+
+  picks = places.map(((aisle, depth)) => loaded("a", aisle, depth, 1))
+  itinerary = plan_trips(layout, picks, 4)
+  expect itinerary.trips.map(trip => trip.picks.size) == [2, 4, 4] and itinerary.length == 22
+
+  four_trips = [picks[..4], picks[4..5], picks[5..9], picks[9..]]
+  expect four_trips.sum(run => shortest_route(layout, without_loads(run)).length) == 22
 }
 
 test "picks at one place go by the bytes of their names, and then by load" {
