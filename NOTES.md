@@ -1,7 +1,12 @@
 # Notes
 
 ## Open questions about the spec
-None.
+- With `--decimals`, should the printed lengths still add up? The ticket asks for each to be rounded
+  to the nearest, and for the last line to be the true total, rounded. But at no places, 2.5 out and
+  2.5 back would then be 3 and 3, with 5 in total. That breaks SPEC.md and rule 4, and trips can
+  break rule 11 in the same way. The ticket names none of those, so they're kept: on just such
+  inputs, as few lengths as possible are rounded the other way, and that walk prints as 3, 2 and 5.
+  To have each at its nearest instead, say that rules 4 and 11 are only about the exact lengths.
 
 ## Rules that must always hold
 1. No round trip that collects my items is shorter than the one I'm given, with each slant at the
@@ -20,9 +25,13 @@ None.
 11. No other way to cut the picks' order into cartloads walks less, and the trips add up to exactly
     the total.
 12. The same picks and loads give the same trips, however the list is ordered.
+13. `--decimals` never changes where I walk, what I pick, or which trip it's on.
+14. With `--decimals N`, no length is printed with more than N decimal places, and the last line is
+    always the true total, rounded.
 
 With a cart, rules 1, 2 and 4 are about each trip and its own picks, and rules 3 and 9 are about all
 the trips together. Rule 7 then also needs each pick to fit the cart, and a total of at most 10^15.
+With `--decimals`, rule 4 and the sum in rule 11 hold of the printed lengths too.
 
 ## Other rules that a user would notice
 - A distance with more than three decimal places is refused, and not rounded.
@@ -56,3 +65,6 @@ the trips together. Rule 7 then also needs each pick to fit the cart, and a tota
   number, with its line, and not as too much for the cart.
 - The library reports a bad capacity first, then the first negative load in the trips' order, and
   then the rest in the command's order.
+- Where lengths rounded to the nearest wouldn't add up, those closest to a half go the other way. Of
+  two that are as close, the earlier is the one that's rounded up. The trips are fitted to
+  `all trips` first, and then each trip's steps to its `in total`.
