@@ -1,10 +1,11 @@
-// pickpath [--capacity N [--load COLUMN]] LAYOUT [PICKS]
+// pickpath [--capacity N [--load COLUMN]] [--decimals N] LAYOUT [PICKS]
 import cli
 import io
 import system
 import ./directions
 import ./input
 import ./pickpath/pickpath { Layout, Load, is_capacity }
+import ./rounding { Decimals, round_route, round_trips }
 
 // Prints the shortest round trip through a list of picks, and its length.
 data Options {
@@ -12,10 +13,15 @@ data Options {
   picks: cli.FileOrDash?,  // CSV with the columns item, aisle and depth, or else standard input
   capacity: Capacity?,     // split the list into trips, for a cart that takes this much
   load: Text?,             // the column that gives each pick's load, which is otherwise 1
+  decimals: Decimals = 3,  // round the lengths to this many decimal places, from 0 to 3
 } where load is none or capacity is not none, "--load needs --capacity"
 
 Options is cli.Cli {
-  layout as "LAYOUT", picks as "PICKS", capacity as "--capacity N", load as "--load COLUMN"
+  layout as "LAYOUT",
+  picks as "PICKS",
+  capacity as "--capacity N",
+  load as "--load COLUMN",
+  decimals as "--decimals N"
 }
 
 type Capacity = Load where is_capacity(it), "has to be above 0 and at most 10^14"
@@ -39,11 +45,12 @@ fn run(options: Options) -> Text {
 fn directions_through(layout: Layout, picks_text: Str, options: Options) -> Text {
   if options.capacity is some(capacity) {
     picks = input.parse_loaded_picks(picks_text, options.load)
-    return directions.describe_trips(pickpath.plan_trips(layout, picks, capacity))
+    itinerary = pickpath.plan_trips(layout, picks, capacity)
+    return directions.describe_trips(round_trips(itinerary, options.decimals))
   }
 
   route = pickpath.shortest_route(layout, input.parse_picks(picks_text))
-  directions.describe(route)
+  directions.describe(round_route(route, options.decimals))
 }
 
 fn report_error(exit_code: u8, message: Str) -> u8 {

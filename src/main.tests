@@ -8,6 +8,7 @@ const example_layout: [u8] = embed "../example/layout.json"
 const example_picks: [u8] = embed "../example/picks.csv"
 const two_aisles = `{"aisle_lengths": [10, 10], "spacing": 4, "depot": 0}`
 const four_aisles = `{"aisle_lengths": [20, 20, 20, 20], "spacing": 3, "depot": 0}`
+const slanted = `{"aisle_lengths": [20, 25], "spacing": 3, "depot": 0}`
 const header = "item,aisle,depth\n"
 const header_with_note = "item,aisle,depth,note\n"
 const header_with_kg = "item,aisle,depth,kg\n"
@@ -268,7 +269,7 @@ test "a name that can't be seen is blank" with scenarios {
   expect_run(two_aisles, "{header}{name},1,1", refusal("picks: item: can't be blank, on line 2"))
 }
 
-test "the help says what the two files and the two options are" with scenarios {
+test "the help says what the two files and the options are" with scenarios {
   expected = [
     "usage: pickpath [options] LAYOUT [PICKS]",
     "Prints the shortest round trip through a list of picks, and its length.",
@@ -276,6 +277,7 @@ test "the help says what the two files and the two options are" with scenarios {
     "  PICKS          CSV with the columns item, aisle and depth, or else standard input",
     "  --capacity N   split the list into trips, for a cart that takes this much",
     "  --load COLUMN  the column that gives each pick's load, which is otherwise 1",
+    "  --decimals N   round the lengths to this many decimal places, from 0 to 3 (3 by default)",
     "  -h, --help\n",
   ]
 
@@ -500,4 +502,173 @@ test "a bad capacity, or a load column with no capacity, is a bad command line" 
 
   expected = CommandResult { exit_code: 2, stderr: "pickpath: {message} (see --help)\n" }
   expect_trips(options, four_aisles, header + "bolts,1,10\n", expected)
+}
+
+test "--decimals rounds the lengths, aligns them as printed, and keeps the depths exact"
+    with scenarios {
+  expected = [
+    "  18  along aisle 1 to depth 18, pick bolts",
+    "   2  along aisle 1 to depth 20",
+    " 5.8  along the back to aisle 2",
+    " 2.8  along aisle 2 to depth 22.24, pick nuts",
+    "22.2  along aisle 2 to depth 0",
+    "   3  along the front to the depot",
+    "53.8  in total\n",
+  ]
+
+  picks = header + "nuts,2,22.24\nbolts,1,18\n"
+  printed = CommandResult { stdout: expected.join("\n") }
+  expect_trips("--decimals 1", slanted, picks, printed)
+}
+
+test "a half goes up" with scenarios {
+  expected = [
+    " 3  along aisle 1 to depth 2.5, pick bolts",
+    " 1  along aisle 1 to depth 3.7, pick nuts",
+    " 1  along aisle 1 to depth 5, pick tape",
+    " 5  along aisle 1 to the depot",
+    "10  in total\n",
+  ]
+
+  layout = `{"aisle_lengths": [20, 20], "spacing": 3, "depot": 0}`
+  picks = header + "bolts,1,2.5\nnuts,1,3.7\ntape,1,5\n"
+  printed = CommandResult { stdout: expected.join("\n") }
+  expect_trips("--decimals 0", layout, picks, printed)
+}
+
+test "a rounded length has no trailing zeros" with scenarios {
+  expected = [
+    " 3.14  along the front to aisle 2",
+    "    5  along aisle 2 to depth 4.998, pick bolts",
+    "    5  along aisle 2 to depth 0",
+    " 3.14  along the front to the depot",
+    "16.28  in total\n",
+  ]
+
+  layout = `{"aisle_lengths": [20, 20], "spacing": 3.141, "depot": 0}`
+  picks = header + "bolts,2,4.998\n"
+  printed = CommandResult { stdout: expected.join("\n") }
+  expect_trips("--decimals 2", layout, picks, printed)
+}
+
+test "a step that's rounded to 0 keeps its line and its words" with scenarios {
+  expected = [
+    " 0  along the front to aisle 1",
+    " 4  along aisle 1 to depth 4, pick bolts",
+    " 0  along aisle 1 to depth 4.125, pick nuts",
+    " 3  along aisle 1 to depth 7, pick tape",
+    " 7  along aisle 1 to depth 0",
+    " 0  along the front to the depot",
+    "14  in total\n",
+  ]
+
+  layout = `{"aisle_lengths": [20, 20], "spacing": 3, "depot": 0.2}`
+  picks = header + "bolts,1,4\nnuts,1,4.125\ntape,1,7\n"
+  printed = CommandResult { stdout: expected.join("\n") }
+  expect_trips("--decimals 0", layout, picks, printed)
+}
+
+test "the route is chosen by the exact lengths" with scenarios {
+  expected = [
+    "10  along aisle 1 to depth 10, pick bolts",
+    "10  along aisle 1 to the depot",
+    " 3  along the front to aisle 2",
+    "10  along aisle 2 to depth 9.9, pick nuts",
+    "10  along aisle 2 to depth 0",
+    " 3  along the front to the depot",
+    "46  in total\n",
+  ]
+
+  layout = `{"aisle_lengths": [20, 20], "spacing": 3, "depot": 0}`
+  picks = header + "bolts,1,10\nnuts,2,9.9\n"
+  printed = CommandResult { stdout: expected.join("\n") }
+  expect_trips("--decimals 0", layout, picks, printed)
+}
+
+test "a cart's trips and their total are rounded, and their loads aren't" with scenarios {
+  expected = [
+    "trip 1 of 2, load 1.25",
+    "2  along aisle 1 to depth 2.1, pick bolts",
+    "2  along aisle 1 to the depot",
+    "4  in total",
+    "",
+    "trip 2 of 2, load 1.625",
+    " 6  along the front to aisle 3",
+    " 8  along aisle 3 to depth 7.75, pick nuts",
+    " 1  along aisle 3 to depth 9, pick tape",
+    " 9  along aisle 3 to depth 0",
+    " 6  along the front to the depot",
+    "30  in total",
+    "",
+    "all trips: 34\n",
+  ]
+
+  layout = `{"aisle_lengths": [20, 20, 20], "spacing": 3.05, "depot": 0}`
+  picks = header_with_kg + "tape,3,9,0.5\nbolts,1,2.1,1.25\nnuts,3,7.75,1.125\n"
+  printed = CommandResult { stdout: expected.join("\n") }
+  expect_trips("--decimals 0 --capacity 2 --load kg", layout, picks, printed)
+}
+
+test "--decimals 3 prints the exact lengths, as no option does" with scenarios {
+  expected = [
+    "    18  along aisle 1 to depth 18, pick bolts",
+    "     2  along aisle 1 to depth 20",
+    " 5.831  along the back to aisle 2",
+    "  2.76  along aisle 2 to depth 22.24, pick nuts",
+    " 22.24  along aisle 2 to depth 0",
+    "     3  along the front to the depot",
+    "53.831  in total\n",
+  ]
+
+  picks = header + "nuts,2,22.24\nbolts,1,18\n"
+  printed = CommandResult { stdout: expected.join("\n") }
+  expect_trips(each("--decimals 3", ""), slanted, picks, printed)
+}
+
+test "steps whose nearest lengths wouldn't add up are made to" with scenarios {
+  depth = each("2.3", "2.5", "2.7")
+  stdout = "3  along aisle 1 to depth {depth}, pick bolts\n"
+    + "2  along aisle 1 to the depot\n5  in total\n"
+
+  expect_trips("--decimals 0", slanted, "{header}bolts,1,{depth}\n", CommandResult { stdout })
+}
+
+test "trips whose nearest lengths wouldn't add up are made to, and so are their steps"
+    with scenarios {
+  expected = [
+    "trip 1 of 2, load 1",
+    "1  along aisle 1 to depth 1.15, pick bolts",
+    "1  along aisle 1 to the depot",
+    "2  in total",
+    "",
+    "trip 2 of 2, load 1",
+    "3  along aisle 1 to depth 2.2, pick nuts",
+    "2  along aisle 1 to the depot",
+    "5  in total",
+    "",
+    "all trips: 7\n",
+  ]
+
+  picks = header + "bolts,1,1.15\nnuts,1,2.2\n"
+  printed = CommandResult { stdout: expected.join("\n") }
+  expect_trips("--decimals 0 --capacity 1", slanted, picks, printed)
+}
+
+test "the numbers in an error aren't rounded" with scenarios {
+  (row, message) = each(
+    ("nuts,1,20.004,1", `"nuts" is at depth 20.004, but aisle 1 goes from 0 to 20`),
+    ("nuts,1,2,1.254", `"nuts" has a load of 1.254, but the cart takes 1.25`),
+  )
+
+  options = "--decimals 0 --capacity 1.25 --load kg"
+  expect_trips(options, slanted, header_with_kg + row, refusal("picks: {message}"))
+}
+
+test "any other number of decimals is a bad command line" with scenarios {
+  range = "--decimals: has to be a whole number from 0 to 3"
+  number = "--decimals has to be an integer"
+  (decimals, message) = each(("4", range), ("-1", range), ("1.5", number), ("few", number))
+
+  expected = CommandResult { exit_code: 2, stderr: "pickpath: {message} (see --help)\n" }
+  expect_trips("--decimals {decimals}", slanted, header + "nuts,2,22.24\nbolts,1,18\n", expected)
 }

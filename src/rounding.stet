@@ -1,7 +1,34 @@
 // Rounds lengths for printing, so that they still add up.
-import ./pickpath/pickpath { Length }
+import ./pickpath/pickpath { Itinerary, Length, Route }
 
 pub type Decimals = Int where 0 <= it <= 3, "has to be a whole number from 0 to 3"
+
+// The same walk, with its length rounded to the nearest, and steps that add up to that.
+pub fn round_route(take route: Route, decimals: Decimals) -> Route {
+  var rounded = route
+  fit_route(edit rounded, nearest(rounded.length, decimals), decimals)
+  rounded
+}
+
+// The same trips, with their total rounded to the nearest. They add up to that, and each one's
+// steps add up to it.
+pub fn round_trips(take itinerary: Itinerary, decimals: Decimals) -> Itinerary {
+  total = nearest(itinerary.length, decimals)
+  lengths = round_parts(itinerary.trips.map(trip => trip.route.length), total, decimals)
+
+  var trips = take itinerary.trips
+  for at, edit trip in trips { fit_route(edit trip.route, lengths[at], decimals) }
+  Itinerary { trips, length: total }
+}
+
+fn fit_route(edit route: Route, total: Length, decimals: Decimals) {
+  // There's nothing to round, and a long route shouldn't wait for it.
+  if decimals == Length.places { return }
+
+  lengths = round_parts(route.steps.map(step => step.length), total, decimals)
+  for at, edit step in route.steps { step.length = lengths[at] }
+  route.length = total
+}
 
 // What a 1 in the last printed place is worth, in thousandths.
 table unit_of(decimals: Decimals) -> Int {
