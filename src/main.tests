@@ -77,7 +77,7 @@ test "spaces around a quoted cell or an empty one are ignored" with scenarios {
 }
 
 // Writes a problem's files, with one number for the spacing if that will do, and runs the command.
-fn directions_for(problem: Problem) -> Text {
+fn directions_for(problem: Problem, options: Str = "") -> Text {
   first = problem.spacings.first() else Length(1)
   spacing = if problem.spacings.all(other => other == first) {
     "{first}"
@@ -91,7 +91,7 @@ fn directions_for(problem: Problem) -> Text {
   )
 
   rows = problem.picks.map(pick => "{pick.item},{pick.aisle},{pick.depth}\n")
-  run = run_command("layout", input: header + rows.join(""))
+  run = run_command("{options} layout", input: header + rows.join(""))
   expect run.exit_code == 0 and run.stderr == ""
   run.stdout
 }
@@ -671,4 +671,20 @@ test "any other number of decimals is a bad command line" with scenarios {
 
   expected = CommandResult { exit_code: 2, stderr: "pickpath: {message} (see --help)\n" }
   expect_trips("--decimals {decimals}", slanted, header + "nuts,2,22.24\nbolts,1,18\n", expected)
+}
+
+test "a rounded sheet has the exact one's words, and lengths that add up" (seed: u64)
+    with scenarios {
+  scenarios.run(main, autostart: false, () => {
+    for (scale, unit) in [(40, Length(0.25)), (3000, Length(0.001))] {
+      problem = random_problem(seed, max_aisles: 7, max_picks: 12, scale, unit)
+      for cart in ["", "--capacity 3"] {
+        exact = directions_for(problem, cart)
+        for decimals in 0..=3 {
+          rounded = directions_for(problem, "{cart} --decimals {decimals}")
+          picker.compare_sheets(exact, rounded, decimals)
+        }
+      }
+    }
+  })
 }
