@@ -83,11 +83,13 @@ fn round_parts(parts: [Length], total: Length, decimals: Decimals) -> List<Lengt
   unit = unit_of(decimals)
   remainders = parts.map(part => part.units % unit)
   ups = (total.units - parts.sum(part => part.units) + remainders.sum()) / unit
+
+  // That division is exact, and enough parts have a remainder for so many to go up.
   proof rounding_proofs.remainders_are_small(parts, remainders, decimals)
   prove total.units == sum - remainders.sum() + unit * ups by { cases decimals }
   prove 0 <= ups <= remainders.count(each => each > 0) by { cases decimals }
-  cutoff = find_cutoff(remainders, ups, unit)
 
+  cutoff = find_cutoff(remainders, ups, unit)
   var rounded = List<Length>(), ups_at_cutoff = ups - remainders.count(each => each > cutoff)
   spec ties_to_win = ups_at_cutoff
   for at, part in parts {
@@ -110,6 +112,7 @@ fn round_parts(parts: [Length], total: Length, decimals: Decimals) -> List<Lengt
     rounded.push(Length.units(if remainder > cutoff or wins_tie { down + unit } else { down }))
   }
 
+  // There were enough ties, so exactly `ups` parts went up.
   prove remainders.count(each => each >= cutoff)
     == remainders.count(each => each > cutoff) + remainders.count(each => each == cutoff)
   prove ups_at_cutoff == 0
@@ -117,6 +120,7 @@ fn round_parts(parts: [Length], total: Length, decimals: Decimals) -> List<Lengt
     cases decimals
   }
 
+  // The cutoff is on one side of a half, so every part that misses its nearest does so that way.
   proof rounding_proofs.misses_add_up(rounded, parts, decimals, 2 * cutoff >= unit)
   rounded
 }
