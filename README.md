@@ -23,7 +23,7 @@ picks in a million aisles in about 4 s and 700 MB.
 - An item is given by its aisle and its depth, which may be at either end.
 - If two neighboring aisles differ in length, the back cross aisle runs straight from the end of one
   to the end of the other. That distance is rounded up to a thousandth, and "shortest" is measured
-  by those rounded lengths. Nothing else is rounded.
+  by those rounded lengths. Nothing else is rounded, unless `--decimals` asks for it in print.
 - Distances are in any one unit, with up to three decimal places.
 
 ## The command
@@ -133,6 +133,29 @@ cart take about 11 s. Unless the whole list fits, the time grows with the number
 number that fit the cart, so 10,000 picks with 5,000 to a cart take about 15 s. It also grows with
 the number of trips times the number of aisles, so 900 trips in 10,000 aisles take about 5 s.
 
+## Fewer decimal places
+
+`--decimals N` prints each step, `in total` and `all trips` rounded to N decimal places: to the
+nearest, with a half going up. N is a whole number from 0 to 3, and is 3 by default. Any other exits
+with 2. Only the printing changes. Routes, trips and ties are settled by the exact lengths, and
+depths, loads and the numbers in errors stay exact. A step that comes out as 0 keeps its line.
+
+    $ cat slanted.json
+    {"aisle_lengths": [20, 25], "spacing": 3, "depot": 0}
+    $ printf 'item,aisle,depth\nnuts,2,22.24\nbolts,1,18\n' | tmp/main --decimals 1 slanted.json
+      18  along aisle 1 to depth 18, pick bolts
+       2  along aisle 1 to depth 20
+     5.8  along the back to aisle 2
+     2.8  along aisle 2 to depth 22.24, pick nuts
+    22.2  along aisle 2 to depth 0
+       3  along the front to the depot
+    53.8  in total
+
+**The printed lengths still add up,** and the last line is always the true total, rounded. Where the
+nearest lengths wouldn't add up to it, as few as possible are rounded the other way, those closest
+to a half first. So at no places, 2.5 out and 2.5 back are 3 and 2, with 5 in total. With a cart,
+the trips are fitted to `all trips` in that way, and then each trip's steps to its `in total`.
+
 ## The library
 
 The library is the folder src/pickpath, which does no input or output. Copy it into your project,
@@ -187,7 +210,8 @@ None of that depends on the order of the pick list.
 
 The claims are on `shortest_route`, `plan_trips`, `Layout.new` and `Layout.evenly_spaced`. In
 src/pickpath, rules.stet says what they mean by a route, and cart_rules.stet by a way to cut a list.
-Nothing about the command is proved.
+Of the command, only the rounding for `--decimals` is proved. Its claims are on `round_route` and
+`round_trips`, and src/rounding_rules.stet says what they mean.
 
 **Proved of routes and layouts,** for every call of `shortest_route`, `Layout.new` or
 `Layout.evenly_spaced` that doesn't run out of memory
@@ -225,6 +249,13 @@ The cuts are chosen by a quick measure of each run, which is proved never to be 
 isn't too short is checked on every call, for the trips that are returned, and the call panics if it
 is. The least total and the exact sum rest on that check.
 
+**Proved of rounding,** for every route or set of trips that the command rounds without a panic
+- Nothing changes but the lengths: not a step's ends, corridor or picks, nor a trip's picks or load.
+- Each length has at most N decimal places, and is its exact length rounded up or down.
+- The total of the whole list is the true one rounded to the nearest, with a half going up.
+- The rounded steps add up to their route's rounded length, and the trips to the total.
+- If a route's steps would add up at their nearest lengths, they get those, and so do the trips.
+
 **Only tested**
 - That `plan_trips` ends and doesn't panic, which includes passing that check. The quick measure is
   compared with the route of every run, on up to 16 aisles and 14 picks.
@@ -239,9 +270,12 @@ is. The least total and the exact sum rest on that check.
   random problems and on 100,000 picks, and check each corridor, place, length and item. Drawn
   pick lists have to read back the same however they're spaced and quoted, and short lists of items
   that look different can't be printed alike.
+- Which lengths are rounded the other way, that they're as few as possible, and that rounding
+  doesn't panic. It's compared with a slow model. That the command prints what was rounded is tested
+  too, by comparing its output with and without `--decimals`, on random problems and 100,000 picks.
 - That no pick is lost to a stray quote. Drawn lists with stray quotes have to be refused or give a
   pick for each line, and a line break in any cell has to be refused with the right line number.
 - Speed, against generous time limits.
 
-The longer proofs are in src/pickpath/proofs, and each file begins by saying what it shows.
-`stet doc FILE --code` prints a module without its claims and proof steps.
+The longer proofs are in src/pickpath/proofs and src/rounding_proofs.stet, and each file begins by
+saying what it shows. `stet doc FILE --code` prints a module without its claims and proof steps.
