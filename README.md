@@ -233,11 +233,13 @@ Of the command, only the rounding for `--decimals` is proved. Its claims are on 
 Each route is also checked before it's returned, and that check is proved to pass.
 
 **Proved of cartloads,** for every call of `plan_trips` that gives trips or an error
-- Each pick is on exactly one trip, and the trips carry the picks in the rule's order.
+- Each pick is on exactly one trip, and the trips take the picks in order by aisle, depth, name and
+  load.
 - A trip's load is the sum of its picks' loads, and is no more than the cart takes.
 - A trip's route is a round trip along the corridors that collects just its picks, and no route for
   them is shorter.
-- No other way to cut that order walks less, whatever routes its trips take.
+- No other way to cut that order walks less, whatever routes its trips take. Grouping the picks in
+  another order may walk less.
 - Each trip's steps add up to exactly its length, and the trips to exactly the total.
 - There are trips only if the capacity is allowed, every pick is in the warehouse, every load is
   from 0 to the capacity, and the total is at most 10^15.
@@ -245,20 +247,22 @@ Each route is also checked before it's returned, and that check is proved to pas
   means that every way to cut is above 10^15.
 - The same picks and loads in another order give the same trips, or the same error.
 
-The cuts are chosen by a quick measure of each run, which is proved never to be too long. That it
-isn't too short is checked on every call, for the trips that are returned, and the call panics if it
-is. The least total and the exact sum rest on that check.
+The least total and the exact sum also rest on a check that's made on every call. The cuts are
+chosen by a quick measure of each possible trip, which is proved never to be too long. If it was too
+short for a trip that's chosen, the call panics, and gives no trips.
 
 **Proved of rounding,** for every route or set of trips that the command rounds without a panic
 - Nothing changes but the lengths: not a step's ends, corridor or picks, nor a trip's picks or load.
 - Each length has at most N decimal places, and is its exact length rounded up or down.
 - The total of the whole list is the true one rounded to the nearest, with a half going up.
 - The rounded steps add up to their route's rounded length, and the trips to the total.
-- If a route's steps would add up at their nearest lengths, they get those, and so do the trips.
+- Steps are rounded to the nearest whenever that adds up to their `in total`, as it's printed.
+- Trips are rounded to the nearest whenever that adds up to `all trips`. If it doesn't, a trip's
+  `in total` may go the other way, and take a step with it: 1.2 out and 1.2 back can be 2, 1 and 3.
 
 **Only tested**
-- That `plan_trips` ends and doesn't panic, which includes passing that check. The quick measure is
-  compared with the route of every run, on up to 16 aisles and 14 picks.
+- That `plan_trips` ends and doesn't panic, which includes passing the check of its quick measure.
+  That measure is compared with the route of every possible trip, on up to 16 aisles and 14 picks.
 - Which of several shortest ways to cut wins, and that a trip's route breaks ties as its picks alone
   would. The trips are compared with a search of every way to cut up to 9 picks, and with a quicker
   model on up to 40.
@@ -270,9 +274,10 @@ is. The least total and the exact sum rest on that check.
   random problems and on 100,000 picks, and check each corridor, place, length and item. Drawn
   pick lists have to read back the same however they're spaced and quoted, and short lists of items
   that look different can't be printed alike.
-- Which lengths are rounded the other way, that they're as few as possible, and that rounding
-  doesn't panic. It's compared with a slow model. That the command prints what was rounded is tested
-  too, by comparing its output with and without `--decimals`, on random problems and 100,000 picks.
+- Which lengths are rounded the other way, that each sum has as few of those as it can, and that
+  rounding doesn't panic. It's compared with a slow model.
+- That the command prints what was rounded. Its output is compared with and without `--decimals`, on
+  random problems and 100,000 picks.
 - That no pick is lost to a stray quote. Drawn lists with stray quotes have to be refused or give a
   pick for each line, and a line break in any cell has to be refused with the right line number.
 - Speed, against generous time limits.
