@@ -51,3 +51,48 @@ These aren't counted as bugs, but each could hurt a user. They use the same layo
   this growth, and SPEC.md asks only for hundreds of picks.
 - **A list that's cut short can give a route with no warning,** since the last line needs no line
   break. `nuts,1,12.5` cut to `nuts,1,1` sends the picker to depth 1. CSV allows such a last line.
+
+## 2027-01-06, at 42a88e1
+
+A second review, of what the first left out. No wrong route, tie, trip or total was found, and no
+panic. There's one small bug. The code hasn't changed, so the two bugs above are still open.
+
+### What was tried
+- Ties. 20,000 drawn problems were compared, byte for byte, with a separate model of README.md's
+  rules: which stretches, in what order, when items are collected and where steps end. 16,000 had up
+  to 12 aisles and 24 picks, and 4,000 had a cart and up to 7 picks. All agreed.
+- The library, copied alone into a new project, where the demo passes `stet release`. It was called
+  with empty and odd names, and with lengths, loads, capacities and aisles at and past their limits.
+- About 250 odd layout files, command lines, headers, numbers, names and line endings, such as
+  repeated JSON fields, exponents, byte-order marks and columns that resemble `depth`.
+- Input shaped to be slow: 200,000 picks at one place or at depths that might share a hash, 2,000
+  quoted columns, and millions of spaces, quotes, accents or blank lines. Each took under 0.5 s.
+  Carts on up to 10,000 aisles kept to README.md's times.
+
+### Bugs
+This and the cases below use the layout `{"aisle_lengths": [100, 100], "spacing": 3, "depot": 0}`.
+
+1. **A no-break space around a cell isn't ignored,** so a good list is refused. Text that's pasted
+   from a web page often has them. NOTES.md says that spaces around a cell are ignored, and the
+   command does count this one as a space when it calls a name blank. Each list below should give
+   the route to nuts, with `4  in total`. Each exits with 1, and its error points at a cell that
+   looks right.
+   - `printf 'item,aisle,depth\nnuts,1,2\xc2\xa0\n'` gets `depth: must be a number with at most 3
+     decimal places, on line 2`. An ideographic space, U+3000, gets the same.
+   - `printf 'item,aisle,depth\xc2\xa0\nnuts,1,2\n'` gets `depth: there's no column with this name`.
+   - `printf 'item,aisle,depth\nnuts,1,2\n\xc2\xa0,,\n'` gets `item: can't be blank, on line 3`.
+
+   Before a name, the space is kept and changes the order, so that bolts is listed after nuts.
+
+### For the owner to decide
+- **A value in a column with no name is ignored, which can hide a decimal comma.**
+  `printf 'item,aisle,depth,\nnuts,1,12,5\nbolts,1,3,\n'` sends the picker to depth 12 for nuts, with
+  no warning, where 12,5 may have meant 12.5. If the row has more cells than the header, it's refused.
+- **A list whose lines end in U+0085 can lose every pick,** since it's all read as the header. Text
+  converted from EBCDIC may have that line ending.
+  `printf 'item,aisle,depth,note\xc2\x85nuts,1,7,top\xc2\x85bolts,2,5,low\xc2\x85'` prints
+  `0  in total`, and exits with 0. It takes a last column that's ignored, and no two cells alike, so
+  a longer list would nearly always be refused. README.md counts only LF and CR as line breaks.
+- **A row of empty cells is refused if it has more or fewer than the header,** as in
+  `printf 'item,aisle,depth\nnuts,1,2\n,,,\n'`. NOTES.md says that a row of empty cells is ignored.
+  It's worth settling along with the first review's bug 1.
