@@ -8,6 +8,7 @@ const example_layout: [u8] = embed "../example/layout.json"
 const example_picks: [u8] = embed "../example/picks.csv"
 const two_aisles = `{"aisle_lengths": [10, 10], "spacing": 4, "depot": 0}`
 const four_aisles = `{"aisle_lengths": [20, 20, 20, 20], "spacing": 3, "depot": 0}`
+const long_aisles = `{"aisle_lengths": [100, 100], "spacing": 3, "depot": 0}`
 const slanted = `{"aisle_lengths": [20, 25], "spacing": 3, "depot": 0}`
 const header = "item,aisle,depth\n"
 const header_with_note = "item,aisle,depth,note\n"
@@ -234,6 +235,14 @@ test "a CR outside quotes is refused as a bad line ending" with scenarios {
 
   message = "picks: a CR isn't followed by an LF, on line {line} (a line has to end in LF or CRLF)"
   expect_run(four_aisles, picks, refusal(message))
+}
+
+test "a list whose lines end in an unusual break isn't read as all header" with scenarios {
+  picks = "item,aisle,depth,note|nuts,1,7,top|bolts,2,5,low|"
+  message =
+    "picks: the header has an unusual line break, on line 1" + " (a line has to end in LF or CRLF)"
+
+  expect_run(long_aisles, picks.replace("|", each("\u{85}", "\u{2028}")), refusal(message))
 }
 
 test "a ditto mark that's written as CSV has it loses no pick" with scenarios {
