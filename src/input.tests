@@ -90,6 +90,52 @@ test "whatever quotes a list has, it's refused or each of its lines is a pick" (
   }
 }
 
+// What Unicode counts as a line break, apart from CR and LF.
+const unusual_breaks: List<Text> = ["\u{b}", "\u{c}", "\u{85}", "\u{2028}", "\u{2029}"]
+
+test "however its lines end, a list is refused or each of its lines is a pick" (seed: u64) {
+  var rng = random.new(seed), columns = [0, 1, 2, 3, 4]
+  endings = unusual_breaks + ["\n", "\r\n", "\r"]
+  for _ in 0..200 {
+    // No two cells are alike, so lines that run together could pass for a header.
+    var rows: List<List<Text>> = [["item", "aisle", "depth", "note", "bin"]], aisles = List<Int>()
+    for aisle in 1..=rng.below(4) {
+      rows.push(["nuts{aisle}", "{aisle}", "{aisle}.5", "rush{aisle}", "bin{aisle}"])
+      aisles.push(aisle)
+    }
+
+    var text = ""
+    rng.shuffle(edit columns)
+    for row in rows {
+      text.add(columns.map(at => row[at]).join(",") + endings[rng.below(endings.size)])
+    }
+
+    picks = parse_picks(text) catch _ { continue }
+    expect picks.map(pick => pick.aisle) == aisles
+  }
+}
+
+test "an unusual line break is refused anywhere in the header, with its line" {
+  (above, line) = each(("", 1), ("\u{feff}\n\r\n", 3))
+  message = "the header has an unusual line break, on line {line} (a line has to end in LF or CRLF)"
+  header = "item, aisle ,depth,,note"
+  for line_break in unusual_breaks {
+    for at in 0..=header.size {
+      text = "{above}{header[..at]}{line_break}{header[at..]}\nnuts,1,2,,rush\n"
+      expect refusal(text) == message
+    }
+
+    expect refusal("{above}item,aisle,depth,\"a{line_break}b\"") == message
+  }
+}
+
+test "an unusual line break refuses nothing below the header" {
+  for line_break in unusual_breaks {
+    text = "item,aisle,depth,note\na{line_break}b,1,2,{line_break}rush{line_break}\n"
+    expect parse_picks(text) == [Pick { aisle: 1, depth: 2, item: "a{line_break}b" }]
+  }
+}
+
 test "a line break is refused in any cell, and the first is the one that's named" (seed: u64) {
   var rng = random.new(seed), rows: List<List<Text>> = [["item", "aisle", "depth", "note"]]
   for _ in 0..rng.below(5) {
