@@ -19,8 +19,8 @@
 6. A layout or an item that makes no sense is refused with the reason, and never guessed at.
 7. A layout and items that make sense always get a route.
 8. Hundreds of picks are planned with no wait that I'd notice.
-9. If the command prints a route, every line below the header, other than an empty row, is one pick
-   on that route, whatever quotes the file has.
+9. If the command prints a route, every pick on my list is on it. Each line below the header, other
+   than an empty row, is one pick, whatever quotes and line breaks the file has.
 10. No trip carries more than the cart takes, and every pick is collected on exactly one trip.
 11. No other way to cut the picks' order into cartloads walks less, and the trips add up to exactly
     the total.

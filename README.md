@@ -65,6 +65,12 @@ swallowed the picks below it:
 
     pickpath: picks: a cell spans lines, on line 3 (check for a stray quote)
 
+Lines end in LF or CRLF. The list is refused if its header has U+000B, U+000C, U+0085, U+2028 or
+U+2029 anywhere in it, since a list whose lines end in one of those would be read as all header.
+Outside the header, they refuse nothing.
+
+    pickpath: picks: the header has an unusual line break, on line 1 (a line has to end in LF or CRLF)
+
 To write a quote in a cell, put the whole cell in quotes, and double the one inside. These notes are
 `cut to 12"` and a ditto mark:
 
@@ -280,6 +286,8 @@ short for a trip that's chosen, the call panics, and gives no trips.
   random problems and 100,000 picks.
 - That no pick is lost to a stray quote. Drawn lists with stray quotes have to be refused or give a
   pick for each line, and a line break in any cell has to be refused with the right line number.
+- That no pick is lost to an unusual line break. Drawn lists whose lines end in any of Unicode's
+  line breaks have to be refused or give a pick for each line.
 - Speed, against generous time limits.
 
 The longer proofs are in src/pickpath/proofs and src/rounding_proofs.stet, and each file begins by

@@ -27,6 +27,14 @@ pub CellSpansLines is Shown {
   }
 }
 
+pub data UnusualLineBreak { line: Int }
+
+pub UnusualLineBreak is Shown {
+  fn text(self) -> Text {
+    "the header has an unusual line break, on line {@line} (a line has to end in LF or CRLF)"
+  }
+}
+
 pub fn parse_layout(text: Str) -> Layout {
   file = json.decode_strict<LayoutFile>(text)
   if file.spacing.text().starts_with("[") {
@@ -55,6 +63,7 @@ fn for_each_pick(text: Str, load_column: Str?, add: fn(take Pick, Load)) {
   strict_text = csv.repair(text, ',', csv.Leniency { trim_around_quotes: true })
   var reader = csv.named_reader(strict_text, ',')
   check_one_line(reader.names, reader.line)
+  if not reader.names.is_empty() { check_no_unusual_break(text, reader.line) }
   reader.rename_columns(name => name.trim())
   check_header(reader)
   load_at = load_column.map(name => find_column(reader, name))
@@ -103,6 +112,15 @@ fn read_load(reader: csv.Reader, at: Size) -> Load {
 // where its first cell with a line break does.
 fn check_one_line(cells: [Text], line: Int) {
   if cells.any(cell => cell.has('\n') or cell.has('\r')) { fail CellSpansLines { line } }
+}
+
+// A list whose lines end in one of these would be read as all header, and lose every pick. Pass the
+// list as it was written, since they also count as spaces, and are trimmed from around a cell.
+fn check_no_unusual_break(text: Str, line: Int) {
+  header = text.split('\n').get(line - 1) else panic("the header was read from this line")
+  if header.chars.any(char => char is '\u{b}' | '\u{c}' | '\u{85}' | '\u{2028}' | '\u{2029}') {
+    fail UnusualLineBreak { line }
+  }
 }
 
 // Decodes the header alone, on its own line, so that a missing column is refused even with no rows.
