@@ -31,6 +31,13 @@ fn expect_trips(options: Str, layout: [u8], picks: Str, expected: CommandResult)
   })
 }
 
+// The route for nuts at depth 2 of aisle 1.
+fn route_to_nuts() -> CommandResult {
+  CommandResult {
+    stdout: "2  along aisle 1 to depth 2, pick nuts\n2  along aisle 1 to the depot\n4  in total\n",
+  }
+}
+
 fn refusal(message: Str) -> CommandResult {
   CommandResult { exit_code: 1, stderr: "pickpath: {message}\n" }
 }
@@ -243,6 +250,27 @@ test "a list whose lines end in an unusual break isn't read as all header" with 
     "picks: the header has an unusual line break, on line 1" + " (a line has to end in LF or CRLF)"
 
   expect_run(long_aisles, picks.replace("|", each("\u{85}", "\u{2028}")), refusal(message))
+}
+
+test "an empty row is ignored wherever it is, however many cells it has" with scenarios {
+  picks = each(",,\n{header}nuts,1,2\n", "{header}nuts,1,2\n \n", "{header}nuts,1,2\n,,,\n")
+  expect_run(long_aisles, picks, route_to_nuts())
+}
+
+test "the line in an error counts the empty rows above it" with scenarios {
+  (picks, message) = each(
+    (
+      ",,\nitem,aisle,depth,note\u{2028}nuts,1,7,top\n",
+      "the header has an unusual line break, on line 2 (a line has to end in LF or CRLF)",
+    ),
+    (
+      ",,,,\n\t\n{header} \nnuts,1,2\n,\nbolts,2\n",
+      "a row has a different number of cells than the header, on line 7",
+    ),
+    (",,\n,\"\n\",\n{header}", "a cell spans lines, on line 2 (check for a stray quote)"),
+  )
+
+  expect_run(long_aisles, picks, refusal("picks: {message}"))
 }
 
 test "a ditto mark that's written as CSV has it loses no pick" with scenarios {
