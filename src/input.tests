@@ -166,6 +166,67 @@ fn refusal(text: Str) -> Text? {
   none
 }
 
+// The picks and their loads, or the reason that the list is refused.
+fn outcome(text: Str) -> Text {
+  picks = parse_loaded_picks(text, "kg") catch e { return "refused: {e}" }
+  "{picks}"
+}
+
+// Draws the cells of a pick list with loads. Some lists have a fault, or no header.
+fn draw_rows(edit rng: random.Rng) -> List<List<Text>> {
+  var rows: List<List<Text>> = [["item", "aisle", "depth", "kg"]]
+  for aisle in 1..=rng.below(4) { rows.push(["hex nuts", "{aisle}", "2.5", "0.25"]) }
+
+  at = rng.below(rows.size)
+  match rng.below(8) {
+    0 => rows[at][rng.below(4)] = ["", "x", "kg"][rng.below(3)]
+    1 => rows[at].push(["", "x", "kg"][rng.below(3)])
+    2 => rows[at].truncate(1 + rng.below(3))
+    3 => rows.remove_range(0, at + 1)
+    else => {}
+  }
+
+  rows
+}
+
+test "empty rows change nothing but the line numbers, just as blank lines do" (seed: u64) {
+  var rng = random.new(seed)
+  for _ in 0..100 {
+    start: Text = ["", "\u{feff}"][rng.below(2)]
+    var plain = copy start, with_blank_lines = copy start, with_empty_rows = start
+    rows = draw_rows(edit rng)
+    for at in 0..=rows.size {
+      for _ in 0..rng.below(3) {
+        with_blank_lines.add("\n")
+        with_empty_rows.add(write_row(edit rng, List.filled(1 + rng.below(6), "")))
+      }
+
+      if at == rows.size { break }
+      line = write_row(edit rng, rows[at])
+      plain.add(line)
+      with_blank_lines.add(line)
+      with_empty_rows.add(line)
+    }
+
+    expect outcome(with_empty_rows) == outcome(with_blank_lines)
+    expect outcome(with_empty_rows).cut_text(", on line").0
+      == outcome(plain).cut_text(", on line").0
+  }
+}
+
+test "a line break is refused in an empty row, wherever it is and however many cells it has" {
+  var lines = [",,\n", "item,aisle,depth\n", " \n", "nuts,1,2\n"].map(line => copy line)
+  (at, width, cell) = (each(0..=4), each(0..5), each("\"\n\"", " \" \r\n \" ", "\"\r\""))
+  lines.insert(at, "{cell}{each(",", ",{cell}").repeat(width)}\n")
+  expect refusal(lines.join("")) == "a cell spans lines, on line {at + 1} (check for a stray quote)"
+}
+
+test "a row that isn't empty is refused for its number of cells, before a fault in one" {
+  row = each("nuts,1,2,\"a\nb\"", "\"a\nb\",1", "nuts,1,2,cut to 12\"", ",,,x", "x")
+  message = "a row has a different number of cells than the header, on line 2"
+  expect refusal("item,aisle,depth\n{row}\n\"\n\"\n") == message
+}
+
 fn loads_in(text: Str, column: Str?) -> List<Load> {
   parse_loaded_picks(text, column).map(loaded => loaded.load)
 }
