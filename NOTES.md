@@ -28,6 +28,7 @@
 13. `--decimals` never changes where I walk, what I pick, or which trip it's on.
 14. With `--decimals N`, no length is printed with more than N decimal places, and the last line is
     always the true total, rounded.
+15. Adding empty rows never changes my route, or gets my list refused.
 
 With a cart, rules 1, 2 and 4 are about each trip and its own picks, and rules 3 and 9 are about all
 the trips together. Rule 7 then also needs each pick to fit the cart, and a total of at most 10^15.
@@ -44,12 +45,13 @@ With `--decimals`, rule 4 and the sum in rule 11 hold of the printed lengths too
 - A step ends only where the picker turns, collects something or finishes.
 - If several picks aren't in the warehouse, the error names the first by aisle, depth and name.
 - The command refuses a layout with an unknown field, a pick list with no header row, and an item
-  with a blank name, which is one that has only spaces and invisible characters.
-- The command ignores other columns of a pick list, spaces around a cell, and a row of empty cells.
-  But it refuses two columns with the same name, even if it would ignore both.
+  with a blank name, which is one that has only spaces and invisible characters. A list of only
+  empty rows is refused for having no `item` column, on line 1.
+- The command ignores other columns of a pick list, and spaces around a cell. But it refuses two
+  columns with the same name, even if it would ignore both.
 - The refusal of a cell that spans lines gives the line on which the first such cell begins,
-  counting from 1, blank lines too. A row of empty cells is refused for it like any other. A row
-  above it that can't be read is reported first.
+  counting from 1, blank lines too. An empty row is refused for it, however many cells it has. A
+  row above it that can't be read is reported first.
 - If that cell's row isn't valid CSV either, as with a quote that's never closed or the wrong number
   of cells, that's the reason that's given. So a carriage return outside quotes, with no line feed
   after it, is refused as a bad line ending.

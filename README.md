@@ -59,9 +59,13 @@ Build it with `stet build`, which writes tmp/main, or `stet release`, which writ
 from standard input. It exits with 1 for a bad layout or pick, 2 for a bad command line or a file
 that can't be read, and 3 if the output couldn't be written, as when a pipe is closed early.
 
+A row is empty if every cell, quoted or not, holds nothing or only spaces. It's ignored wherever it
+is, however many cells it has, though line numbers in errors count it. The header is the first row
+that isn't empty.
+
 A row of a pick list is one line. The list is refused if any cell has a line feed or a carriage
-return, even in the header or in a column that's ignored, since it could be a stray quote that has
-swallowed the picks below it:
+return, even in the header, an empty row or a column that's ignored, since it could be a stray quote
+that has swallowed the picks below it:
 
     pickpath: picks: a cell spans lines, on line 3 (check for a stray quote)
 
@@ -288,6 +292,8 @@ short for a trip that's chosen, the call panics, and gives no trips.
   pick for each line, and a line break in any cell has to be refused with the right line number.
 - That no pick is lost to an unusual line break. Drawn lists whose lines end in any of Unicode's
   line breaks have to be refused or give a pick for each line.
+- That empty rows change nothing. Drawn lists have to give the same picks, or the same error, with
+  empty rows anywhere.
 - Speed, against generous time limits.
 
 The longer proofs are in src/pickpath/proofs and src/rounding_proofs.stet, and each file begins by

@@ -3,6 +3,7 @@ import csv
 import json { Json }
 import ./names { ItemName }
 import ./pickpath/pickpath { Layout, Length, Load, LoadedPick, Pick }
+import ./tidy { spans_lines, tidy }
 
 // `spacing` is one number for every gap, or a list with a number for each.
 data LayoutFile is Json { aisle_lengths: List<Length>, spacing: json.RawJson, depot: Length }
@@ -60,8 +61,8 @@ pub fn parse_loaded_picks(text: Str, load_column: Str?) -> List<LoadedPick> {
 }
 
 fn for_each_pick(text: Str, load_column: Str?, add: fn(take Pick, Load)) {
-  strict_text = csv.repair(text, ',', csv.Leniency { trim_around_quotes: true })
-  var reader = csv.named_reader(strict_text, ',')
+  tidied = tidy(text)
+  var reader = csv.named_reader(tidied, ',')
   check_one_line(reader.names, reader.line)
   if not reader.names.is_empty() { check_no_unusual_break(text, reader.line) }
   reader.rename_columns(name => name.trim())
@@ -70,9 +71,6 @@ fn for_each_pick(text: Str, load_column: Str?, add: fn(take Pick, Load)) {
 
   while reader.next() {
     check_one_line(reader.row, reader.line)
-
-    // csv.decode would skip a row of empty cells, but not if they had spaces in them.
-    if reader.row.all(cell => cell.trim().is_empty()) { continue }
     row = reader.decode<PickRow>(csv.RecordOptions { trim_cells: true })
     load = if load_at is some(at) { read_load(reader, at) } else { Load(1) }
     add(Pick { aisle: row.aisle, depth: row.depth, item: row.item }, load)
@@ -107,11 +105,10 @@ fn read_load(reader: csv.Reader, at: Size) -> Load {
   cell.load
 }
 
-// Two stray quotes make one cell of all the picks between them, so a row has to be one line. Pass
-// the cells untrimmed, since trimming drops line breaks too. `line` is where the row begins, and so
-// where its first cell with a line break does.
+// Two stray quotes make one cell of all the picks between them, so a row has to be one line. `line`
+// is where the row begins, and so where its first cell with a line break does.
 fn check_one_line(cells: [Text], line: Int) {
-  if cells.any(cell => cell.has('\n') or cell.has('\r')) { fail CellSpansLines { line } }
+  if spans_lines(cells) { fail CellSpansLines { line } }
 }
 
 // A list whose lines end in one of these would be read as all header, and lose every pick. Pass the

@@ -1,0 +1,39 @@
+// Takes out of a pick list what the command ignores, before it's read.
+import csv
+
+const byte_order_mark = "\u{feff}"
+
+// Returns the list as strict CSV, with a blank line for each empty row, so that every row keeps its
+// line number. This stops at the first row that isn't valid CSV or that spans lines. That's left
+// for the reader to refuse, once it has read the rows above.
+pub fn tidy(text: Str) -> Text {
+  strict_text = csv.repair(text, ',', csv.Leniency { trim_around_quotes: true })
+  var rest = strict_text.trim_prefix(byte_order_mark), header_width: Size? = none
+  var reader = csv.reader_with_blank_lines(rest, ',')
+
+  // With a mark in front, the reader can't take one that begins a cell for the file's own.
+  var tidied: Text = byte_order_mark
+  while (reader.next() catch _ { false }) {
+    is_empty = reader.row.all(cell => cell.trim().is_empty())
+    if spans_lines(reader.row) {
+      if not is_empty { break }
+
+      // An empty row may have any number of cells, so leave its line break as its only fault.
+      return tidied + "\"\n\"" + ",".repeat((header_width else 1) - 1)
+    }
+
+    if is_empty {
+      tidied.push('\n')
+    } else {
+      header_width = header_width else reader.row.size
+      csv.add_exact_row(edit tidied, reader.row, ',')
+    }
+
+    rest = rest.cut('\n').1 else ""
+  }
+
+  tidied + rest
+}
+
+// Pass the cells untrimmed, since trimming drops line breaks too.
+pub fn spans_lines(cells: [Text]) -> Bool { cells.any(cell => cell.has('\n') or cell.has('\r')) }
