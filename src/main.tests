@@ -273,6 +273,10 @@ test "the line in an error counts the empty rows above it" with scenarios {
   expect_run(long_aisles, picks, refusal("picks: {message}"))
 }
 
+test "a column's name of only spaces is no name" with scenarios {
+  expect_run(long_aisles, "item, aisle, depth, , \nnuts, 1, 2, , \n", route_to_nuts())
+}
+
 test "a ditto mark that's written as CSV has it loses no pick" with scenarios {
   rows = [
     "item,aisle,depth,note",
