@@ -26,14 +26,15 @@ test "every name that's accepted leaves something to read in the route" {
   }
 }
 
+fn draw_spaces(edit rng: random.Rng) -> Text { ["", "", " ", " \t "][rng.below(4)] }
+
 // Writes a line of CSV, with or without spaces around each cell and quotes that it doesn't need.
 fn write_row(edit rng: random.Rng, cells: [Text]) -> Text {
-  padding = ["", "", " ", " \t "]
   var written = List<Text>()
   for cell in cells {
     is_quoted = cell.chars.any(char => char is ',' | '"' | '\n' | '\r') or rng.below(3) == 0
     text = if is_quoted { "\"{cell.replace(`"`, `""`)}\"" } else { cell }
-    written.push("{padding[rng.below(4)]}{text}{padding[rng.below(4)]}")
+    written.push("{draw_spaces(edit rng)}{text}{draw_spaces(edit rng)}")
   }
 
   written.join(",") + ["\n", "\r\n"][rng.below(2)]
@@ -172,10 +173,15 @@ fn outcome(text: Str) -> Text {
   "{picks}"
 }
 
-// Draws the cells of a pick list with loads. Some lists have a fault, or no header.
+// Draws the cells of a pick list with loads. Some have columns that are ignored, a fault, or no
+// header.
 fn draw_rows(edit rng: random.Rng) -> List<List<Text>> {
   var rows: List<List<Text>> = [["item", "aisle", "depth", "kg"]]
   for aisle in 1..=rng.below(4) { rows.push(["hex nuts", "{aisle}", "2.5", "0.25"]) }
+  for _ in 0..rng.below(4) {
+    name = ["", "", "", "a note"][rng.below(4)]
+    for edit row in rows { row.push(name) }
+  }
 
   at = rng.below(rows.size)
   match rng.below(8) {
@@ -211,6 +217,20 @@ test "empty rows change nothing but the line numbers, just as blank lines do" (s
     expect outcome(with_empty_rows) == outcome(with_blank_lines)
     expect outcome(with_empty_rows).cut_text(", on line").0
       == outcome(plain).cut_text(", on line").0
+  }
+}
+
+test "spaces around cells, inside or outside their quotes, change nothing" (seed: u64) {
+  var rng = random.new(seed)
+  for _ in 0..100 {
+    var plain = "", spaced: Text = ["", "\u{feff}"][rng.below(2)]
+    for row in draw_rows(edit rng) {
+      plain.add("{row.join(",")}\n")
+      padded = row.map(cell => "{draw_spaces(edit rng)}{cell}{draw_spaces(edit rng)}")
+      spaced.add(write_row(edit rng, padded))
+    }
+
+    expect outcome(spaced) == outcome(plain)
   }
 }
 
