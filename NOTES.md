@@ -48,7 +48,8 @@ With `--decimals`, rule 4 and the sum in rule 11 hold of the printed lengths too
   with a blank name, which is one that has only spaces and invisible characters. A list of only
   empty rows is refused for having no `item` column, on line 1.
 - The command ignores other columns of a pick list, and spaces around a cell. But it refuses two
-  columns with the same name, even if it would ignore both.
+  columns with the same name, even if it would ignore both. A name of only spaces is no name, and
+  any number of columns may have none.
 - The refusal of a cell that spans lines gives the line on which the first such cell begins,
   counting from 1, blank lines too. An empty row is refused for it, however many cells it has. A
   row above it that can't be read is reported first.

@@ -65,13 +65,12 @@ fn for_each_pick(text: Str, load_column: Str?, add: fn(take Pick, Load)) {
   var reader = csv.named_reader(tidied, ',')
   check_one_line(reader.names, reader.line)
   if not reader.names.is_empty() { check_no_unusual_break(text, reader.line) }
-  reader.rename_columns(name => name.trim())
   check_header(reader)
   load_at = load_column.map(name => find_column(reader, name))
 
   while reader.next() {
     check_one_line(reader.row, reader.line)
-    row = reader.decode<PickRow>(csv.RecordOptions { trim_cells: true })
+    row = reader.decode<PickRow>()
     load = if load_at is some(at) { read_load(reader, at) } else { Load(1) }
     add(Pick { aisle: row.aisle, depth: row.depth, item: row.item }, load)
   }
@@ -98,7 +97,7 @@ fn read_load(reader: csv.Reader, at: Size) -> Load {
 
   var alone = csv.reader_with_blank_lines(text, ',')
   _ = alone.next()
-  cell = alone.decode<LoadCell>(csv.RecordOptions { trim_cells: true }) catch e {
+  cell = alone.decode<LoadCell>() catch e {
     fail csv.RecordError { ..e, column: reader.names[at], line: reader.line }
   }
 

@@ -3,9 +3,9 @@ import csv
 
 const byte_order_mark = "\u{feff}"
 
-// Returns the list as strict CSV, with a blank line for each empty row, so that every row keeps its
-// line number. This stops at the first row that isn't valid CSV or that spans lines. That's left
-// for the reader to refuse, once it has read the rows above.
+// Returns the list as strict CSV with no spaces around its cells. An empty row becomes a blank
+// line, so every row keeps its line number. This stops at the first row that isn't valid CSV or
+// that spans lines. That's left for the reader to refuse, once it has read the rows above.
 pub fn tidy(text: Str) -> Text {
   strict_text = csv.repair(text, ',', csv.Leniency { trim_around_quotes: true })
   var rest = strict_text.trim_prefix(byte_order_mark), header_width: Size? = none
@@ -14,7 +14,8 @@ pub fn tidy(text: Str) -> Text {
   // With a mark in front, the reader can't take one that begins a cell for the file's own.
   var tidied: Text = byte_order_mark
   while (reader.next() catch _ { false }) {
-    is_empty = reader.row.all(cell => cell.trim().is_empty())
+    cells: List<Text> = reader.row.map(cell => copy cell.trim())
+    is_empty = cells.all(cell => cell.is_empty())
     if spans_lines(reader.row) {
       if not is_empty { break }
 
@@ -25,8 +26,8 @@ pub fn tidy(text: Str) -> Text {
     if is_empty {
       tidied.push('\n')
     } else {
-      header_width = header_width else reader.row.size
-      csv.add_exact_row(edit tidied, reader.row, ',')
+      header_width = header_width else cells.size
+      csv.add_exact_row(edit tidied, cells, ',')
     }
 
     rest = rest.cut('\n').1 else ""
