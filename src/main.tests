@@ -277,6 +277,55 @@ test "a column's name of only spaces is no name" with scenarios {
   expect_run(long_aisles, "item, aisle, depth, , \nnuts, 1, 2, , \n", route_to_nuts())
 }
 
+test "a no-break space around a cell is ignored" with scenarios {
+  picks = each(
+    "{header}nuts,1,2\u{a0}\n",
+    "item,aisle,depth\u{a0}\nnuts,1,2\n",
+    "{header}nuts,1,2\n\u{a0},,\n",
+    "item, aisle, depth, , ,\u{a0}\nnuts, 1, 2, , , \n",
+  )
+
+  expect_run(long_aisles, picks, route_to_nuts())
+}
+
+test "empty rows of every kind lose no pick" with scenarios {
+  picks = ",,\r\n \r\nitem,aisle,depth\r\n,\r\nnuts,1,2\r\n\"\"\r\n,,,\r\n\u{a0},,\r\n"
+    + "bolts,2,5\r\n \r\n"
+
+  expected = [
+    " 2  along aisle 1 to depth 2, pick nuts",
+    " 2  along aisle 1 to the depot",
+    " 3  along the front to aisle 2",
+    " 5  along aisle 2 to depth 5, pick bolts",
+    " 5  along aisle 2 to depth 0",
+    " 3  along the front to the depot",
+    "20  in total\n",
+  ]
+
+  expect_run(long_aisles, picks, CommandResult { stdout: expected.join("\n") })
+}
+
+test "spaces around a name don't change its order, and those within it stay" with scenarios {
+  rows = [
+    "item,\u{a0}aisle,depth\u{a0}",
+    "nuts,1,2\u{a0}",
+    "\u{a0}bolts,\u{3000}1,\u{202f}\"2\"\u{a0}",
+    "\"\u{a0}hex\u{a0}keys\u{2003}\",2,5\n",
+  ]
+
+  expected = [
+    " 2  along aisle 1 to depth 2, pick bolts, nuts",
+    " 2  along aisle 1 to the depot",
+    " 3  along the front to aisle 2",
+    " 5  along aisle 2 to depth 5, pick hex\u{a0}keys",
+    " 5  along aisle 2 to depth 0",
+    " 3  along the front to the depot",
+    "20  in total\n",
+  ]
+
+  expect_run(long_aisles, rows.join("\n"), CommandResult { stdout: expected.join("\n") })
+}
+
 test "a ditto mark that's written as CSV has it loses no pick" with scenarios {
   rows = [
     "item,aisle,depth,note",
