@@ -26,15 +26,53 @@ test "every name that's accepted leaves something to read in the route" {
   }
 }
 
-fn draw_spaces(edit rng: random.Rng) -> Text { ["", "", " ", " \t "][rng.below(4)] }
+// What Unicode counts as a line break, apart from CR and LF.
+const unusual_breaks: List<Text> = ["\u{b}", "\u{c}", "\u{85}", "\u{2028}", "\u{2029}"]
+
+// The rest of what Unicode calls white space.
+const spaces: List<Text> = [
+  " ",
+  "\t",
+  "\u{a0}",
+  "\u{1680}",
+  "\u{2000}",
+  "\u{2001}",
+  "\u{2002}",
+  "\u{2003}",
+  "\u{2004}",
+  "\u{2005}",
+  "\u{2006}",
+  "\u{2007}",
+  "\u{2008}",
+  "\u{2009}",
+  "\u{200a}",
+  "\u{202f}",
+  "\u{205f}",
+  "\u{3000}",
+]
+
+// Outside the header, an unusual line break is a space too.
+fn draw_spaces(edit rng: random.Rng, may_be_header: Bool) -> Text {
+  var text = ""
+  for _ in 0..[0, 0, 1, 3][rng.below(4)] {
+    choices = if may_be_header or rng.below(4) > 0 { spaces } else { unusual_breaks }
+    text.add(choices[rng.below(choices.size)])
+  }
+
+  text
+}
+
+fn pad(edit rng: random.Rng, text: Str, may_be_header: Bool) -> Text {
+  "{draw_spaces(edit rng, may_be_header)}{text}{draw_spaces(edit rng, may_be_header)}"
+}
 
 // Writes a line of CSV, with or without spaces around each cell and quotes that it doesn't need.
-fn write_row(edit rng: random.Rng, cells: [Text]) -> Text {
+fn write_row(edit rng: random.Rng, cells: [Text], may_be_header: Bool = true) -> Text {
   var written = List<Text>()
   for cell in cells {
     is_quoted = cell.chars.any(char => char is ',' | '"' | '\n' | '\r') or rng.below(3) == 0
     text = if is_quoted { "\"{cell.replace(`"`, `""`)}\"" } else { cell }
-    written.push("{draw_spaces(edit rng)}{text}{draw_spaces(edit rng)}")
+    written.push(pad(edit rng, text, may_be_header))
   }
 
   written.join(",") + ["\n", "\r\n"][rng.below(2)]
@@ -91,9 +129,6 @@ test "whatever quotes a list has, it's refused or each of its lines is a pick" (
   }
 }
 
-// What Unicode counts as a line break, apart from CR and LF.
-const unusual_breaks: List<Text> = ["\u{b}", "\u{c}", "\u{85}", "\u{2028}", "\u{2029}"]
-
 test "however its lines end, a list is refused or each of its lines is a pick" (seed: u64) {
   var rng = random.new(seed), columns = [0, 1, 2, 3, 4]
   endings = unusual_breaks + ["\n", "\r\n", "\r"]
@@ -126,7 +161,9 @@ test "an unusual line break is refused anywhere in the header, with its line" {
       expect refusal(text) == message
     }
 
-    expect refusal("{above}item,aisle,depth,\"a{line_break}b\"") == message
+    for cell in [`"a|b"`, `"|a"`, `|"a"`, `"a"|`] {
+      expect refusal("{above}item,aisle,depth,{cell.replace("|", line_break)}") == message
+    }
   }
 }
 
@@ -204,7 +241,8 @@ test "empty rows change nothing but the line numbers, just as blank lines do" (s
     for at in 0..=rows.size {
       for _ in 0..rng.below(3) {
         with_blank_lines.add("\n")
-        with_empty_rows.add(write_row(edit rng, List.filled(1 + rng.below(6), "")))
+        cells = List.filled_by(1 + rng.below(6), _ => draw_spaces(edit rng, may_be_header: false))
+        with_empty_rows.add(write_row(edit rng, cells, may_be_header: false))
       }
 
       if at == rows.size { break }
@@ -224,13 +262,33 @@ test "spaces around cells, inside or outside their quotes, change nothing" (seed
   var rng = random.new(seed)
   for _ in 0..100 {
     var plain = "", spaced: Text = ["", "\u{feff}"][rng.below(2)]
-    for row in draw_rows(edit rng) {
+    for at, row in draw_rows(edit rng) {
       plain.add("{row.join(",")}\n")
-      padded = row.map(cell => "{draw_spaces(edit rng)}{cell}{draw_spaces(edit rng)}")
-      spaced.add(write_row(edit rng, padded))
+      padded = row.map(cell => pad(edit rng, cell, may_be_header: at == 0))
+      spaced.add(write_row(edit rng, padded, may_be_header: at == 0))
     }
 
     expect outcome(spaced) == outcome(plain)
+  }
+}
+
+test "any space by a quote is read as an ordinary one is, even in a list that's refused" {
+  // Every row that ends with up to six of these.
+  var ends: List<Text> = [""]
+  for _ in 0..6 {
+    ends = ends.flat_map(end => ["|", `"`, "a", ",", "\n"].map(next => "{end}{next}"))
+    for end in ends {
+      text = "item,aisle,depth,kg,note\nnuts,1,2,3,{end}"
+      expect outcome(text.replace("|", "\u{a0}")) == outcome(text.replace("|", " "))
+    }
+  }
+}
+
+test "a name keeps the spaces within it, and anything around it that isn't white space" {
+  for item in (spaces + unusual_breaks).map(space => "a{space},{space}\"{space}b")
+      + ["\u{200b}a\u{200b}", "\u{feff}a\u{feff}", "\u{180e}a\u{1f}"] {
+    text = "item,aisle,depth\n\u{a0}\"{item.replace(`"`, `""`)}\"\u{a0},1,2"
+    expect parse_picks(text) == [Pick { aisle: 1, depth: 2, item }]
   }
 }
 
