@@ -28,7 +28,8 @@
 13. `--decimals` never changes where I walk, what I pick, or which trip it's on.
 14. With `--decimals N`, no length is printed with more than N decimal places, and the last line is
     always the true total, rounded.
-15. Adding empty rows never changes my route, or gets my list refused.
+15. Adding empty rows, or spaces around cells, never changes my route or gets my list refused, apart
+    from an unusual line break in the header.
 
 With a cart, rules 1, 2 and 4 are about each trip and its own picks, and rules 3 and 9 are about all
 the trips together. Rule 7 then also needs each pick to fit the cart, and a total of at most 10^15.
@@ -47,9 +48,11 @@ With `--decimals`, rule 4 and the sum in rule 11 hold of the printed lengths too
 - The command refuses a layout with an unknown field, a pick list with no header row, and an item
   with a blank name, which is one that has only spaces and invisible characters. A list of only
   empty rows is refused for having no `item` column, on line 1.
-- The command ignores other columns of a pick list, and spaces around a cell. But it refuses two
-  columns with the same name, even if it would ignore both. A name of only spaces is no name, and
-  any number of columns may have none.
+- The command ignores other columns of a pick list. But it refuses two columns with the same name,
+  apart from the spaces around it, even if it would ignore both. A name of only spaces is no name,
+  and any number of columns may have none.
+- If a header has an unusual line break, and also repeats a name, isn't valid CSV or has a cell that
+  spans lines, that other fault is the one that's reported.
 - The refusal of a cell that spans lines gives the line on which the first such cell begins,
   counting from 1, blank lines too. An empty row is refused for it, however many cells it has. A
   row above it that can't be read is reported first.

@@ -59,6 +59,9 @@ Build it with `stet build`, which writes tmp/main, or `stet release`, which writ
 from standard input. It exits with 1 for a bad layout or pick, 2 for a bad command line or a file
 that can't be read, and 3 if the output couldn't be written, as when a pipe is closed early.
 
+Spaces around a cell are ignored, inside or outside its quotes, and those within a name are kept. A
+space is any character that Unicode calls white space, such as a no-break space, but not CR or LF.
+
 A row is empty if every cell, quoted or not, holds nothing or only spaces. It's ignored wherever it
 is, however many cells it has, though line numbers in errors count it. The header is the first row
 that isn't empty.
@@ -292,8 +295,8 @@ short for a trip that's chosen, the call panics, and gives no trips.
   pick for each line, and a line break in any cell has to be refused with the right line number.
 - That no pick is lost to an unusual line break. Drawn lists whose lines end in any of Unicode's
   line breaks have to be refused or give a pick for each line.
-- That empty rows change nothing. Drawn lists have to give the same picks, or the same error, with
-  empty rows anywhere.
+- That empty rows and spaces change nothing. Drawn lists have to give the same picks, or the same
+  error, with empty rows anywhere and with any of Unicode's spaces around any cell.
 - Speed, against generous time limits.
 
 The longer proofs are in src/pickpath/proofs and src/rounding_proofs.stet, and each file begins by
