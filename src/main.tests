@@ -326,6 +326,37 @@ test "spaces around a name don't change its order, and those within it stay" wit
   expect_run(long_aisles, rows.join("\n"), CommandResult { stdout: expected.join("\n") })
 }
 
+test "a depth or a load may have an exponent" with scenarios {
+  picks = "item,aisle,depth,kg\u{a0}\nnuts,1,1.50E+01,1e1\nbolts,2,1e2,2.5e0\u{a0}\n"
+    + "tape,1,1.2345e1,5e-1\n"
+
+  expected = [
+    "trip 1 of 2, load 10.5",
+    "12.345  along aisle 1 to depth 12.345, pick tape",
+    " 2.655  along aisle 1 to depth 15, pick nuts",
+    "    15  along aisle 1 to the depot",
+    "    30  in total",
+    "",
+    "trip 2 of 2, load 2.5",
+    "  3  along the front to aisle 2",
+    "100  along aisle 2 to depth 100, pick bolts",
+    "100  along aisle 2 to depth 0",
+    "  3  along the front to the depot",
+    "206  in total",
+    "",
+    "all trips: 236\n",
+  ]
+
+  printed = CommandResult { stdout: expected.join("\n") }
+  expect_trips("--capacity 11 --load kg", long_aisles, picks, printed)
+}
+
+test "an exponent that leaves too many places, or too large a number, is refused" with scenarios {
+  depth = each("1e-4", "1e999999999", "1e-999999999", "1e99999999999999999999999")
+  message = "picks: depth: must be a number with at most 3 decimal places, on line 3"
+  expect_run(long_aisles, "{header}nuts,1,1e1\nbolts,1,{depth}\n", refusal(message))
+}
+
 test "a ditto mark that's written as CSV has it loses no pick" with scenarios {
   rows = [
     "item,aisle,depth,note",
