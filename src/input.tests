@@ -360,3 +360,42 @@ test "a load is written as a depth is" {
     }
   }
 }
+
+// Writes `digits` times 10^`power`, with no exponent.
+fn write_out(digits: Str, power: Int) -> Text {
+  if power >= 0 { return "{digits}{"0".repeat(power)}" }
+  padded = digits.pad_start(1 - power, '0')
+  "{padded[..padded.size + power]}.{padded[padded.size + power..]}"
+}
+
+test "a number with an exponent is read just as it is when it's written out" (seed: u64) {
+  var rng = random.new(seed)
+  for _ in 0..200 {
+    // Some have too many places, and some are too large, or close to it.
+    edge = ["0", "9223372036854775807", "9223372036854775808"][rng.below(3)]
+    digits: Text = if rng.below(3) == 0 { edge } else { "{rng.below(100_000)}" }
+    (sign, power) = (["", "", "+", "-"][rng.below(4)], rng.below([8, 26][rng.below(2)]) - 6)
+    reach = [3, 3, 30, 1500][rng.below(4)]
+    exponent = rng.below(2 * reach + 1) - reach
+    exponent_sign = if exponent < 0 { "-" } else { ["", "+"][rng.below(2)] }
+    number = "{sign}{write_out(digits, power - exponent)}{["e", "E"][rng.below(2)]}"
+      + "{exponent_sign}{exponent.abs().zero_pad(1 + rng.below(5))}"
+
+    text = "item,aisle,depth,kg\n{["nuts,1,_,1", "nuts,1,1,_"][rng.below(2)]}"
+    written_out = "{sign}{write_out(digits, power)}"
+    expect outcome(text.replace("_", number)) == outcome(text.replace("_", written_out))
+  }
+}
+
+test "a depth or a load has exactly the value that's written" (units: u32) {
+  (depth, load) = (Length.units(units), Load.units(units))
+  for number in ["{depth}", "{units}e-3", "{depth}E0", "{write_out("{units}", -5)}e+02"] {
+    pick = LoadedPick { pick: Pick { aisle: 1, depth, item: "nuts" }, load }
+    expect parse_loaded_picks("item,aisle,depth,kg\nnuts,1,{number},{number}", "kg") == [pick]
+  }
+}
+
+test "zero is zero, whatever its exponent" {
+  number = each("0e999999999", "-0.0e-999999999", "0e99999999999999999999999")
+  expect loads_in("item,aisle,depth,kg\nnuts,1,2,{number}", "kg") == [0]
+}
