@@ -59,6 +59,9 @@ Build it with `stet build`, which writes tmp/main, or `stet release`, which writ
 from standard input. It exits with 1 for a bad layout or pick, 2 for a bad command line or a file
 that can't be read, and 3 if the output couldn't be written, as when a pipe is closed early.
 
+A depth may have an exponent, as in `1.50E+01`, and is judged by its value, as if it were written
+out. So `1.2345e1` is 12.345, and `1e-4` is refused for having four decimal places.
+
 Spaces around a cell are ignored, inside or outside its quotes, and those within a name are kept. A
 space is any character that Unicode calls white space, such as a no-break space, but not CR or LF.
 
@@ -297,6 +300,7 @@ short for a trip that's chosen, the call panics, and gives no trips.
   line breaks have to be refused or give a pick for each line.
 - That empty rows and spaces change nothing. Drawn lists have to give the same picks, or the same
   error, with empty rows anywhere and with any of Unicode's spaces around any cell.
+- That an exponent is read rightly. Drawn numbers are compared with the same ones written out.
 - Speed, against generous time limits.
 
 The longer proofs are in src/pickpath/proofs and src/rounding_proofs.stet, and each file begins by

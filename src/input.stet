@@ -1,6 +1,7 @@
 // Reads the command's two files: a layout in JSON, and a pick list in CSV.
 import csv
 import json { Json }
+import ./amounts { Amount, value_of }
 import ./names { ItemName }
 import ./pickpath/pickpath { Layout, Length, Load, LoadedPick, Pick }
 import ./tidy { spans_lines, tidy }
@@ -8,10 +9,10 @@ import ./tidy { spans_lines, tidy }
 // `spacing` is one number for every gap, or a list with a number for each.
 data LayoutFile is Json { aisle_lengths: List<Length>, spacing: json.RawJson, depot: Length }
 
-data PickRow { item: ItemName, aisle: Int, depth: Length }
+data PickRow { item: ItemName, aisle: Int, depth: Amount }
 PickRow is csv.Csv
 
-data LoadCell { load: Load } where load >= 0, "can't be negative"
+data LoadCell { load: Amount } where value_of<Load>(load) >= 0, "can't be negative"
 LoadCell is csv.Csv
 
 pub data BadSpacing { reason: json.Error }
@@ -72,7 +73,7 @@ fn for_each_pick(text: Str, load_column: Str?, add: fn(take Pick, Load)) {
     check_one_line(reader.row, reader.line)
     row = reader.decode<PickRow>()
     load = if load_at is some(at) { read_load(reader, at) } else { Load(1) }
-    add(Pick { aisle: row.aisle, depth: row.depth, item: row.item }, load)
+    add(Pick { aisle: row.aisle, depth: value_of<Length>(row.depth), item: row.item }, load)
   }
 }
 
@@ -89,8 +90,7 @@ fn find_column(reader: csv.Reader, name: Str) -> Size {
   }
 }
 
-// Decodes the cell as a row of its own, so that it's read just as a depth is. `Load.read` would
-// accept more, such as 1e2.
+// Decodes the cell as a row of its own, so that it's read just as a depth is.
 fn read_load(reader: csv.Reader, at: Size) -> Load {
   var text = ""
   csv.add_exact_row(edit text, [reader.row[at]], ',')
@@ -101,7 +101,7 @@ fn read_load(reader: csv.Reader, at: Size) -> Load {
     fail csv.RecordError { ..e, column: reader.names[at], line: reader.line }
   }
 
-  cell.load
+  value_of<Load>(cell.load)
 }
 
 // Two stray quotes make one cell of all the picks between them, so a row has to be one line. `line`
