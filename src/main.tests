@@ -357,6 +357,11 @@ test "an exponent that leaves too many places, or too large a number, is refused
   expect_run(long_aisles, "{header}nuts,1,1e1\nbolts,1,{depth}\n", refusal(message))
 }
 
+test "an aisle takes no exponent" with scenarios {
+  picks = "{header}nuts,{each("1e0", "10e-1", "1E+00", "1e+0", "0.2e+1")},2\n"
+  expect_run(long_aisles, picks, refusal("picks: aisle: must be a whole number, on line 2"))
+}
+
 test "a ditto mark that's written as CSV has it loses no pick" with scenarios {
   rows = [
     "item,aisle,depth,note",
