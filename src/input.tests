@@ -399,3 +399,24 @@ test "zero is zero, whatever its exponent" {
   number = each("0e999999999", "-0.0e-999999999", "0e99999999999999999999999")
   expect loads_in("item,aisle,depth,kg\nnuts,1,2,{number}", "kg") == [0]
 }
+
+test "an aisle is just digits, with perhaps a sign before and a point and zeros after" {
+  // Every cell that's spelled with up to five of these.
+  var cells: List<Text> = [""]
+  for _ in 0..5 {
+    cells = cells.flat_map(cell => ["0", "2", ".", "-", "+", "e", "E"].map(next => "{cell}{next}"))
+    for cell in cells {
+      (whole, fraction) = cell.cut('.')
+
+      // 2.000 is refused, since it could mean two thousand.
+      is_whole = fraction is none
+        or fraction is some(zeros) and zeros.parse_digits(10) == 0 and zeros.size != 3
+
+      is_bare_point = fraction is not none and ["", "+", "-"].has(whole)  // as in .0
+      expected = if not is_whole { none } else if is_bare_point { 0 } else { whole.to_int() }
+
+      aisle: Int? = parse_picks("item,aisle,depth\na,{cell},1")[0].aisle catch _ { none }
+      expect aisle == expected
+    }
+  }
+}
