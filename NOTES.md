@@ -37,6 +37,8 @@ With `--decimals`, rule 4 and the sum in rule 11 hold of the printed lengths too
 
 ## Other rules that a user would notice
 - A distance with more than three decimal places is refused, and not rounded.
+- An aisle may be written with a point and zeros, as in `2.0`, but not as `2.000`, which could mean
+  two thousand.
 - Aisle lengths and spacings have to be above 0. With one aisle there's no gap, so a single number
   for `spacing` isn't used.
 - A layout is refused if its aisle lengths, its spacings and the depot's offset add up to more than

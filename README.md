@@ -60,7 +60,8 @@ from standard input. It exits with 1 for a bad layout or pick, 2 for a bad comma
 that can't be read, and 3 if the output couldn't be written, as when a pipe is closed early.
 
 A depth may have an exponent, as in `1.50E+01`, and is judged by its value, as if it were written
-out. So `1.2345e1` is 12.345, and `1e-4` is refused for having four decimal places.
+out. So `1.2345e1` is 12.345, and `1e-4` is refused for having four decimal places. An aisle takes no
+exponent.
 
 Spaces around a cell are ignored, inside or outside its quotes, and those within a name are kept. A
 space is any character that Unicode calls white space, such as a no-break space, but not CR or LF.

@@ -67,11 +67,13 @@ fn for_each_pick(text: Str, load_column: Str?, add: fn(take Pick, Load)) {
   check_one_line(reader.names, reader.line)
   if not reader.names.is_empty() { check_no_unusual_break(text, reader.line) }
   check_header(reader)
+  aisle_at = find_column(reader, "aisle")
   load_at = load_column.map(name => find_column(reader, name))
 
   while reader.next() {
     check_one_line(reader.row, reader.line)
     row = reader.decode<PickRow>()
+    check_no_exponent(reader, aisle_at)
     load = if load_at is some(at) { read_load(reader, at) } else { Load(1) }
     add(Pick { aisle: row.aisle, depth: value_of<Length>(row.depth), item: row.item }, load)
   }
@@ -102,6 +104,17 @@ fn read_load(reader: csv.Reader, at: Size) -> Load {
   }
 
   value_of<Load>(cell.load)
+}
+
+// csv reads a whole number with some exponents, such as 1e+0.
+fn check_no_exponent(reader: csv.Reader, at: Size) {
+  if reader.row[at].has('e') or reader.row[at].has('E') {
+    fail csv.RecordError {
+      column: reader.names[at],
+      line: reader.line,
+      message: "must be a whole number",
+    }
+  }
 }
 
 // Two stray quotes make one cell of all the picks between them, so a row has to be one line. `line`
