@@ -1,12 +1,7 @@
 # Notes
 
 ## Open questions about the spec
-- With `--decimals`, should the printed lengths still add up? The ticket asks for each to be rounded
-  to the nearest, and for the last line to be the true total, rounded. But at no places, 2.5 out and
-  2.5 back would then be 3 and 3, with 5 in total. That breaks SPEC.md and rule 4, and trips can
-  break rule 11 in the same way. The ticket names none of those, so they're kept: on just such
-  inputs, as few lengths as possible are rounded the other way, and that walk prints as 3, 2 and 5.
-  To have each at its nearest instead, say that rules 4 and 11 are only about the exact lengths.
+None.
 
 ## Rules that must always hold
 1. No round trip that collects my items is shorter than the one I'm given, with each slant at the

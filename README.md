@@ -92,6 +92,13 @@ To write a quote in a cell, put the whole cell in quotes, and double the one ins
 An item whose name has a comma, or begins with a quote, is printed in quotes, with its own quotes
 doubled. So `pick "bolts, hex", nuts` is two items.
 
+**Two mistakes can't be detected,** and give a route to the wrong place with no warning:
+
+- A last line that's cut short within a number, since it needs no line ending. `nuts,1,12.5` cut to
+  `nuts,1,1` is read as depth 1.
+- A decimal comma that spills into a column that's ignored. Under the header
+  `item,aisle,depth,note`, the row `nuts,1,12,5` is read as depth 12, with a note of 5.
+
 ## Cartloads
 
 `--capacity N` splits the list into trips, for a cart that takes N. That's above 0 and at most
