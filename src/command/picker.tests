@@ -1,6 +1,7 @@
 // Follows the printed directions as a picker would, knowing only the layout and the pick list.
-import ./pickpath/model { Place, Problem }
-import ./pickpath/pickpath { Length, Pick }
+import ../pickpath/model { Place, Problem }
+import ../pickpath/pickpath { Length, Pick }
+import ./sheets { split_line, thousandths }
 
 // `waiting` has the items that haven't been collected yet, in the order of their names.
 type Picker { problem: Problem, here: Place, waiting: List<(Place, Text)> }
@@ -24,57 +25,6 @@ pub fn follow(problem: Problem, directions: Str) -> Length {
   expect split_line(lines[lines.size - 1]) == (total, "in total")
   expect picker.here == problem.depot_place() and picker.waiting.is_empty()
   Length.units(total)
-}
-
-// Expects two sheets to differ only in their lengths, and the second's to be the first's, rounded.
-pub fn compare_sheets(exact_sheet: Str, rounded_sheet: Str, decimals: Int) {
-  unit = 10.pow(3 - decimals)
-  (exact_lines, rounded_lines) = (exact_sheet.lines(), rounded_sheet.lines())
-  expect rounded_lines.size == exact_lines.size
-
-  var steps = List<Rounded>(), trips = List<Rounded>()
-  for at, line in exact_lines {
-    if line.is_empty() or line.starts_with("trip ") {
-      expect rounded_lines[at] == line
-      continue
-    }
-
-    (exact, words) = split_line(line)
-    (printed, printed_words) = split_line(rounded_lines[at])
-    length = Rounded { printed, nearest: (2 * exact + unit) / (2 * unit) * unit }
-    expect printed_words == words and printed % unit == 0 and (printed - exact).abs() < unit
-    if at == exact_lines.size - 1 { expect printed == length.nearest }
-
-    match words {
-      "all trips" => expect_sum(trips, printed)
-      "in total" => {
-        expect_sum(replace(edit steps, []), printed)
-        trips.push(length)
-      }
-      else => steps.push(length)
-    }
-  }
-}
-
-// In thousandths.
-type Rounded { printed: Int, nearest: Int }
-
-// The parts add up, and are no further from their nearest lengths than that takes.
-fn expect_sum(parts: [Rounded], total: Int) {
-  expect parts.sum(part => part.printed) == total
-  expect parts.sum(part => (part.printed - part.nearest).abs())
-    == (total - parts.sum(part => part.nearest)).abs()
-}
-
-fn split_line(line: Str) -> (Int, Str) {
-  if line.strip_prefix("all trips: ") is some(total) { return (thousandths(total), "all trips") }
-  (length, some(instruction)) = line.trim_start().cut_text("  ") else panic("it has two columns")
-  (thousandths(length), instruction)
-}
-
-fn thousandths(number: Str) -> Int {
-  (whole, fraction) = number.cut('.')
-  "{whole}{(fraction else "").pad_end(3, '0')}".to_int() else panic("it's a number")
 }
 
 // Returns how far the picker had to go.
