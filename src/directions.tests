@@ -1,4 +1,5 @@
 import ./pickpath/pickpath { Pick }
+import ./spellings { every_spelling }
 
 fn directions_to_pick(items: [Str]) -> Text {
   picks = items.map(item => Pick { aisle: 1, depth: 0, item })
@@ -7,18 +8,15 @@ fn directions_to_pick(items: [Str]) -> Text {
 }
 
 test "two lists of items that look different never get the same directions" {
-  // Every list that's spelled with up to six of these. A | ends a name, and `mark` can't be seen.
+  // A | ends a name, and `mark` can't be seen.
   mark = "\u{200f}"
   alphabet = ["a", ",", " ", "\"", mark, "|"]
-  var lists: List<Text> = [""], meanings = Map<Text, Text>()
-  for _ in 0..6 {
-    lists = lists.flat_map(list => alphabet.map(next => "{list}{next}"))
-    for list in lists {
-      as_seen = list.replace(mark, "")
-      if as_seen.split('|').any(item => item.is_blank()) { continue }
+  var meanings = Map<Text, Text>()
+  for list in every_spelling(alphabet, max_letters: 6) {
+    as_seen = list.replace(mark, "")
+    if as_seen.split('|').any(item => item.is_blank()) { continue }
 
-      meaning = meanings.get_or_insert(directions_to_pick(list.split('|').list()), as_seen)
-      expect meaning == as_seen
-    }
+    meaning = meanings.get_or_insert(directions_to_pick(list.split('|').list()), as_seen)
+    expect meaning == as_seen
   }
 }

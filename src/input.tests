@@ -2,6 +2,13 @@ import random
 import unicode
 import ./directions
 import ./pickpath/pickpath { shortest_route }
+import ./spellings { every_spelling }
+
+// The reason that the list is refused, or else its picks and their loads.
+fn outcome(text: Str, load_column: Str? = none) -> Text {
+  picks = parse_loaded_picks(text, load_column) catch e { return "{e}" }
+  "accepted: {picks}"
+}
 
 test "every name that's accepted leaves something to read in the route" {
   // Each character of a plane is a name, at a depth of its own.
@@ -158,11 +165,11 @@ test "an unusual line break is refused anywhere in the header, with its line" {
   for line_break in unusual_breaks {
     for at in 0..=header.size {
       text = "{above}{header[..at]}{line_break}{header[at..]}\nnuts,1,2,,rush\n"
-      expect refusal(text) == message
+      expect outcome(text) == message
     }
 
     for cell in [`"a|b"`, `"|a"`, `|"a"`, `"a"|`] {
-      expect refusal("{above}item,aisle,depth,{cell.replace("|", line_break)}") == message
+      expect outcome("{above}item,aisle,depth,{cell.replace("|", line_break)}") == message
     }
   }
 }
@@ -196,18 +203,7 @@ test "a line break is refused in any cell, and the first is the one that's named
     text.add(write_row(edit rng, row))
   }
 
-  expect refusal(text) == "a cell spans lines, on line {line} (check for a stray quote)"
-}
-
-fn refusal(text: Str) -> Text? {
-  _ = parse_picks(text) catch e { return "{e}" }
-  none
-}
-
-// The picks and their loads, or the reason that the list is refused.
-fn outcome(text: Str) -> Text {
-  picks = parse_loaded_picks(text, "kg") catch e { return "refused: {e}" }
-  "{picks}"
+  expect outcome(text) == "a cell spans lines, on line {line} (check for a stray quote)"
 }
 
 // Draws the cells of a pick list with loads. Some have columns that are ignored, a fault, or no
@@ -252,9 +248,9 @@ test "empty rows change nothing but the line numbers, just as blank lines do" (s
       with_empty_rows.add(line)
     }
 
-    expect outcome(with_empty_rows) == outcome(with_blank_lines)
-    expect outcome(with_empty_rows).cut_text(", on line").0
-      == outcome(plain).cut_text(", on line").0
+    expect outcome(with_empty_rows, "kg") == outcome(with_blank_lines, "kg")
+    expect outcome(with_empty_rows, "kg").cut_text(", on line").0
+      == outcome(plain, "kg").cut_text(", on line").0
   }
 }
 
@@ -268,19 +264,14 @@ test "spaces around cells, inside or outside their quotes, change nothing" (seed
       spaced.add(write_row(edit rng, padded, may_be_header: at == 0))
     }
 
-    expect outcome(spaced) == outcome(plain)
+    expect outcome(spaced, "kg") == outcome(plain, "kg")
   }
 }
 
 test "any space by a quote is read as an ordinary one is, even in a list that's refused" {
-  // Every row that ends with up to six of these.
-  var ends: List<Text> = [""]
-  for _ in 0..6 {
-    ends = ends.flat_map(end => ["|", `"`, "a", ",", "\n"].map(next => "{end}{next}"))
-    for end in ends {
-      text = "item,aisle,depth,kg,note\nnuts,1,2,3,{end}"
-      expect outcome(text.replace("|", "\u{a0}")) == outcome(text.replace("|", " "))
-    }
+  for end in every_spelling(["|", `"`, "a", ",", "\n"], max_letters: 6) {
+    text = "item,aisle,depth,kg,note\nnuts,1,2,3,{end}"
+    expect outcome(text.replace("|", "\u{a0}"), "kg") == outcome(text.replace("|", " "), "kg")
   }
 }
 
@@ -296,22 +287,17 @@ test "a line break is refused in an empty row, wherever it is and however many c
   var lines = [",,\n", "item,aisle,depth\n", " \n", "nuts,1,2\n"].map(line => copy line)
   (at, width, cell) = (each(0..=4), each(0..5), each("\"\n\"", " \" \r\n \" ", "\"\r\""))
   lines.insert(at, "{cell}{each(",", ",{cell}").repeat(width)}\n")
-  expect refusal(lines.join("")) == "a cell spans lines, on line {at + 1} (check for a stray quote)"
+  expect outcome(lines.join("")) == "a cell spans lines, on line {at + 1} (check for a stray quote)"
 }
 
 test "a row that isn't empty is refused for its number of cells, before a fault in one" {
   row = each("nuts,1,2,\"a\nb\"", "\"a\nb\",1", "nuts,1,2,cut to 12\"", ",,,x", "x")
   message = "a row has a different number of cells than the header, on line 2"
-  expect refusal("item,aisle,depth\n{row}\n\"\n\"\n") == message
+  expect outcome("item,aisle,depth\n{row}\n\"\n\"\n") == message
 }
 
 fn loads_in(text: Str, column: Str?) -> List<Load> {
   parse_loaded_picks(text, column).map(loaded => loaded.load)
-}
-
-fn load_refusal(text: Str, column: Str) -> Text? {
-  _ = parse_loaded_picks(text, column) catch e { return "{e}" }
-  none
 }
 
 test "a load is 1, unless a column is named to give it" {
@@ -325,9 +311,9 @@ test "a load is 1, unless a column is named to give it" {
 
 test "a missing load column is refused, even with no rows" {
   text = "\nitem,aisle,depth,KG,\n{each("", "nuts,1,2,3,4\n", "nuts,x\n")}"
-  expect load_refusal(text, "kg") == "kg: there's no column with this name, on line 2"
-  expect load_refusal(text, "") == "there's no column with this name, on line 2"
-  expect load_refusal("item,aisle\n", "kg") == "depth: there's no column with this name, on line 1"
+  expect outcome(text, "kg") == "kg: there's no column with this name, on line 2"
+  expect outcome(text, "") == "there's no column with this name, on line 2"
+  expect outcome("item,aisle\n", "kg") == "depth: there's no column with this name, on line 1"
 }
 
 test "a bad load is refused with its line" {
@@ -344,20 +330,15 @@ test "a bad load is refused with its line" {
   )
 
   text = "item,aisle,depth,kg\nnuts,1,2,3\n\n{row}\nbolts,x,2,-1\n"
-  expect load_refusal(text, "kg") == "{message}, on line 4"
+  expect outcome(text, "kg") == "{message}, on line 4"
 }
 
 test "a load is written as a depth is" {
-  // Every cell that's spelled with up to four of these.
   alphabet = ["0", "15", ".", ",", "-", "+", "e", "E", " ", "\u{b}", "\u{feff}", `""`]
-  var cells: List<Text> = [""]
-  for _ in 0..4 {
-    cells = cells.flat_map(cell => alphabet.map(next => "{cell}{next}"))
-    for cell in cells {
-      depth: Length? = parse_picks("item,aisle,depth\na,1,\"{cell}\"")[0].depth catch _ { none }
-      load: Load? = loads_in("item,aisle,depth,kg\na,1,1,\"{cell}\"", "kg")[0] catch _ { none }
-      expect load?.units == if depth is some(found) and found >= 0 { found.units } else { none }
-    }
+  for cell in every_spelling(alphabet, max_letters: 4) {
+    depth: Length? = parse_picks("item,aisle,depth\na,1,\"{cell}\"")[0].depth catch _ { none }
+    load: Load? = loads_in("item,aisle,depth,kg\na,1,1,\"{cell}\"", "kg")[0] catch _ { none }
+    expect load?.units == if depth is some(found) and found >= 0 { found.units } else { none }
   }
 }
 
@@ -383,7 +364,7 @@ test "a number with an exponent is read just as it is when it's written out" (se
 
     text = "item,aisle,depth,kg\n{["nuts,1,_,1", "nuts,1,1,_"][rng.below(2)]}"
     written_out = "{sign}{write_out(digits, power)}"
-    expect outcome(text.replace("_", number)) == outcome(text.replace("_", written_out))
+    expect outcome(text.replace("_", number), "kg") == outcome(text.replace("_", written_out), "kg")
   }
 }
 
@@ -401,22 +382,17 @@ test "zero is zero, whatever its exponent" {
 }
 
 test "an aisle is just digits, with perhaps a sign before and a point and zeros after" {
-  // Every cell that's spelled with up to five of these.
-  var cells: List<Text> = [""]
-  for _ in 0..5 {
-    cells = cells.flat_map(cell => ["0", "2", ".", "-", "+", "e", "E"].map(next => "{cell}{next}"))
-    for cell in cells {
-      (whole, fraction) = cell.cut('.')
+  for cell in every_spelling(["0", "2", ".", "-", "+", "e", "E"], max_letters: 5) {
+    (whole, fraction) = cell.cut('.')
 
-      // 2.000 is refused, since it could mean two thousand.
-      is_whole = fraction is none
-        or fraction is some(zeros) and zeros.parse_digits(10) == 0 and zeros.size != 3
+    // 2.000 is refused, since it could mean two thousand.
+    is_whole = fraction is none
+      or fraction is some(zeros) and zeros.parse_digits(10) == 0 and zeros.size != 3
 
-      is_bare_point = fraction is not none and ["", "+", "-"].has(whole)  // as in .0
-      expected = if not is_whole { none } else if is_bare_point { 0 } else { whole.to_int() }
+    is_bare_point = fraction is not none and ["", "+", "-"].has(whole)  // as in .0
+    expected = if not is_whole { none } else if is_bare_point { 0 } else { whole.to_int() }
 
-      aisle: Int? = parse_picks("item,aisle,depth\na,{cell},1")[0].aisle catch _ { none }
-      expect aisle == expected
-    }
+    aisle: Int? = parse_picks("item,aisle,depth\na,{cell},1")[0].aisle catch _ { none }
+    expect aisle == expected
   }
 }
