@@ -396,3 +396,65 @@ test "an aisle is just digits, with perhaps a sign before and a point and zeros 
     expect aisle == expected
   }
 }
+
+test "a missing column's error shows the first few names that weren't recognized" {
+  (others, shown) = each(
+    ("dept", "'dept'"),
+    ("a,,c", "'a' or '' or 'c'"),
+    ("a,b,c,d", "'a' or 'b' or 'c' or some more"),
+    ("a\tb\u{202e}", `'a\u{9}b\u{202e}'`),
+    ("é".repeat(41), "'{"é".repeat(40)}'"),
+  )
+
+  expect outcome("item,{others},aisle")
+    == "depth: there's no column with this name (no field matches {shown}), on line 1"
+}
+
+test "of a header's faults, the first in a fixed order is reported" {
+  (header, reason) = each(
+    ("a,a,\"\n\",\u{85}b\"", "an unquoted cell contains a quote"),
+    ("a,a,\u{85}b,\"\n\"", "two columns have the same name"),
+    ("a, a,\u{85}b", "two columns have the same name"),
+    ("a, a,\u{85}b,\"\n\"", "a cell spans lines"),
+    ("a,\u{85}b", "the header has an unusual line break"),
+    ("depth", "item: "),
+    ("item", "aisle: "),
+  )
+
+  expect outcome(header, "kg").starts_with(reason)
+}
+
+test "of a row's bad cells the leftmost is reported, then an aisle such as 1e+0, then the load" {
+  (columns, cells, column) = each(
+    ("item,aisle,depth", ",x,x", "item"),
+    ("aisle,depth,item", "x,x,", "aisle"),
+    ("depth,item,aisle", "x,,x", "depth"),
+    ("aisle,depth,item", "1e0,x,", "aisle"),
+    ("aisle,depth,item", "1e+15,x,", "aisle"),
+    ("aisle,depth,item", "1e+0,x,", "depth"),
+    ("aisle,depth,item", "1e+0,1,", "item"),
+    ("aisle,depth,item", "1e+0,1,nuts", "aisle"),
+    ("aisle,depth,item", "1,1,nuts", "kg"),
+  )
+
+  expect outcome("kg,{columns}\nx,{cells}", "kg").cut(':').0 == column
+}
+
+test "a row that isn't valid CSV is refused with the line that it goes wrong on" {
+  expect outcome("item,aisle,depth\n\n\"\n\",1,\"x") == "a quote isn't closed, on line 4"
+}
+
+test "an aisle has to fit in 64 bits, and be below 10^15 if it has a point" {
+  for aisle in ["9223372036854775807", "-9223372036854775808", "999999999999999.0"] {
+    expect outcome("item,aisle,depth\nnuts,{aisle},1").starts_with("accepted")
+  }
+
+  for aisle in ["9223372036854775808", "1000000000000000.0", "-9223372036854775808.0"] {
+    expect outcome("item,aisle,depth\nnuts,{aisle},1") == "aisle: must be a whole number, on line 2"
+  }
+}
+
+test "an empty aisle is refused as such" {
+  message = "aisle: is empty, but must be a whole number, on line 2"
+  expect outcome("item,aisle,depth\nnuts, ,1") == message
+}

@@ -4,7 +4,8 @@ import ../main
 import ../pickpath/model { random_problem }
 import ../pickpath/pickpath { Length }
 import ./harness {
-  directions_for, expect_run, header, header_with_kg, printed, refusal, slanted, usage_error,
+  directions_for, expect_run, header, header_with_kg, long_aisles, printed, refusal, slanted,
+  usage_error,
 }
 import ./sheets { split_line }
 
@@ -153,6 +154,25 @@ test "trips whose nearest lengths wouldn't add up are made to, and so are their 
 
   picks = header + "bolts,1,1.15\nnuts,1,2.2\n"
   expect_run(slanted, picks, printed(expected), options: "--decimals 0 --capacity 1")
+}
+
+test "the trips are fitted to their total before the steps are fitted to the trips" with scenarios {
+  expected = [
+    "trip 1 of 2, load 1",
+    "2  along aisle 1 to depth 1.2, pick bolts",
+    "1  along aisle 1 to the depot",
+    "3  in total",
+    "",
+    "trip 2 of 2, load 1",
+    "2  along aisle 1 to depth 1.7, pick nuts",
+    "1  along aisle 1 to the depot",
+    "3  in total",
+    "",
+    "all trips: 6",
+  ]
+
+  picks = header + "nuts,1,1.7\nbolts,1,1.2\n"
+  expect_run(long_aisles, picks, printed(expected), options: "--capacity 1 --decimals 0")
 }
 
 test "the numbers in an error aren't rounded" with scenarios {

@@ -1,6 +1,6 @@
 // How the command reads a layout.
 import server/scenarios { CommandResult }
-import ./harness { expect_run, header, refusal }
+import ./harness { expect_run, header, printed, refusal }
 
 test "each gap may have its own spacing, and the columns may be in any order" with scenarios {
   expect_run(
@@ -38,4 +38,20 @@ test "a layout has to have exactly the three fields" with scenarios {
   )
 
   expect_run("\{\"aisle_lengths\": [9, 9], {fields}}", header, refusal("layout: {message}"))
+}
+
+test "the depot may be to the left of aisle 1" with scenarios {
+  expected = [
+    "2.5  along the front to aisle 1",
+    "  5  along aisle 1 to depth 5, pick bolts",
+    "  5  along aisle 1 to depth 10",
+    "  4  along the back to aisle 2",
+    "  5  along aisle 2 to depth 5, pick nuts",
+    "  5  along aisle 2 to depth 0",
+    "6.5  along the front to the depot",
+    " 33  in total",
+  ]
+
+  layout = `{"aisle_lengths": [10, 10, 10], "spacing": [4, 2], "depot": -2.5}`
+  expect_run(layout, header + "nuts,2,5\nbolts,1,5\n", printed(expected))
 }

@@ -4,7 +4,8 @@ import ../main
 import ../pickpath/model { random_problem }
 import ../pickpath/pickpath { Length }
 import ./harness {
-  directions_for, example_layout, example_picks, expect_run, header, printed, refusal, two_aisles,
+  directions_for, example_layout, example_picks, expect_run, header, join_lines, long_aisles,
+  printed, refusal, two_aisles,
 }
 import ./picker
 
@@ -79,4 +80,18 @@ test "an item with a comma in its name doesn't read as two" with scenarios {
 
   stdout = "0  at the depot, pick {items}\n0  in total\n"
   expect_run(two_aisles, header + rows, CommandResult { stdout })
+}
+
+test "items at one place are in the order of their names, and not of how they're quoted"
+    with scenarios {
+  rows = ["\u{feff}depth,item,aisle", "4,nuts,2.0", `4,"bolts, hex",2`, `4,"2"" nails",2`]
+  expected = [
+    " 3  along the front to aisle 2",
+    ` 4  along aisle 2 to depth 4, pick 2" nails, "bolts, hex", nuts`,
+    " 4  along aisle 2 to depth 0",
+    " 3  along the front to the depot",
+    "14  in total",
+  ]
+
+  expect_run(long_aisles, join_lines(rows), printed(expected))
 }

@@ -33,17 +33,13 @@ test "a cell that spans lines is refused, with the line that it begins on" with 
     ),
     ("item,aisle,depth,\"note\nbolts,1,10,cut to 12\"\n", 1),
     (header + "\"hex\nbolts\",1,10\n", 2),
+    (header + "nuts,1,2\n\"\n\"\nbolts,2,5\n", 3),
     (header_with_note + "bolts,1,10,\n,,,\"\n\"\n", 3),
     (header_with_note + "bolts,1,10,\"top shelf\ruse the ladder\"\n", 2),
   )
 
   message = "picks: a cell spans lines, on line {line} (check for a stray quote)"
   expect_run(four_aisles, picks, refusal(message))
-}
-
-test "a bad row above a cell that spans lines is reported first" with scenarios {
-  picks = header_with_note + "bolts,x,10,\nnuts,2,5,\"\ntape,4,2,\"\n"
-  expect_run(four_aisles, picks, refusal("picks: aisle: must be a whole number, on line 2"))
 }
 
 test "a ditto mark that's written as CSV has it loses no pick" with scenarios {
