@@ -3,7 +3,8 @@ import cli
 import io
 import system
 import ./directions
-import ./input
+import ./layout_file { parse_layout }
+import ./pick_list { parse_loaded_picks, parse_picks }
 import ./pickpath/pickpath { Layout, Load, is_capacity }
 import ./rounding { Decimals, round_route, round_trips }
 
@@ -36,7 +37,7 @@ fn read_text(path: Path?) -> Text {
 
 fn run(options: Options) -> Text {
   layout_text = read_text(options.layout.path())
-  layout = input.parse_layout(layout_text) catch e { fail Failure.invalid("layout: {e}") }
+  layout = parse_layout(layout_text) catch e { fail Failure.invalid("layout: {e}") }
 
   picks_text = read_text(options.picks?.path())
   directions_through(layout, picks_text, options) catch e { fail Failure.invalid("picks: {e}") }
@@ -44,12 +45,12 @@ fn run(options: Options) -> Text {
 
 fn directions_through(layout: Layout, picks_text: Str, options: Options) -> Text {
   if options.capacity is some(capacity) {
-    picks = input.parse_loaded_picks(picks_text, options.load)
+    picks = parse_loaded_picks(picks_text, options.load)
     itinerary = pickpath.plan_trips(layout, picks, capacity)
     return directions.describe_trips(round_trips(itinerary, options.decimals))
   }
 
-  route = pickpath.shortest_route(layout, input.parse_picks(picks_text))
+  route = pickpath.shortest_route(layout, parse_picks(picks_text))
   directions.describe(round_route(route, options.decimals))
 }
 

@@ -1,25 +1,15 @@
-// Reads the command's two files: a layout in JSON, and a pick list in CSV.
+// Reads a pick list from CSV.
 import csv
-import json { Json }
 import ./amounts { Amount, value_of }
 import ./names { ItemName }
-import ./pickpath/pickpath { Layout, Length, Load, LoadedPick, Pick }
+import ./pickpath/pickpath { Length, Load, LoadedPick, Pick }
 import ./tidy { spans_lines, tidy }
-
-// `spacing` is one number for every gap, or a list with a number for each.
-data LayoutFile is Json { aisle_lengths: List<Length>, spacing: json.RawJson, depot: Length }
 
 data PickRow { item: ItemName, aisle: Int, depth: Amount }
 PickRow is csv.Csv
 
 data LoadCell { load: Amount } where value_of<Load>(load) >= 0, "can't be negative"
 LoadCell is csv.Csv
-
-pub data BadSpacing { reason: json.Error }
-
-pub BadSpacing is Shown {
-  fn text(self) -> Text { "in \"spacing\": {@reason}" }
-}
 
 pub data CellSpansLines { line: Int }
 
@@ -35,17 +25,6 @@ pub UnusualLineBreak is Shown {
   fn text(self) -> Text {
     "the header has an unusual line break, on line {@line} (a line has to end in LF or CRLF)"
   }
-}
-
-pub fn parse_layout(text: Str) -> Layout {
-  file = json.decode_strict<LayoutFile>(text)
-  if file.spacing.text().starts_with("[") {
-    spacings = file.spacing.decode<List<Length>>() catch reason { fail BadSpacing { reason } }
-    return Layout.new(file.aisle_lengths, spacings, file.depot)
-  }
-
-  spacing = file.spacing.decode<Length>() catch reason { fail BadSpacing { reason } }
-  Layout.evenly_spaced(file.aisle_lengths, spacing, file.depot)
 }
 
 pub fn parse_picks(text: Str) -> List<Pick> {

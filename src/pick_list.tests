@@ -1,7 +1,7 @@
 import random
 import unicode
 import ./directions
-import ./pickpath/pickpath { shortest_route }
+import ./pickpath/pickpath { Layout, shortest_route }
 import ./spellings { every_spelling }
 
 // The reason that the list is refused, or else its picks and their loads.
