@@ -1,7 +1,8 @@
 // Items' names, as the command accepts and prints them.
 import unicode
 
-pub type ItemName = Text where it.chars.any(is_visible), "can't be blank"
+// It has only spaces and invisible characters.
+pub fn is_blank(name: Str) -> Bool { not name.chars.any(is_visible) }
 
 // Quotes a name as CSV does, if it could be misread in a list that's joined by commas. Any other
 // quote, as in 2" nails, is left as it is.

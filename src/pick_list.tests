@@ -16,12 +16,13 @@ test "every name that's accepted leaves something to read in the route" {
   var picks = List<Pick>()
   for code in start..start + 0x1_0000 {
     char = Char.of(u32(code)) else continue
-    if ItemName.of("{char}") is some(item) {
+    item = "{char}"
+    if not is_blank(item) {
       picks.push(Pick { aisle: 1, depth: Length(code), item })
     } else {
       expect not unicode.is_upper(char) and not unicode.is_lower(char)
       expect not unicode.is_digit(char) and not unicode.is_punctuation_or_symbol(char)
-      expect ItemName.of("{char}釘") is not none
+      expect not is_blank("{char}釘")
     }
   }
 
@@ -431,6 +432,7 @@ test "of a row's bad cells the leftmost is reported, then an aisle such as 1e+0,
     ("depth,item,aisle", "x,,x", "depth"),
     ("aisle,depth,item", "1e0,x,", "aisle"),
     ("aisle,depth,item", "1e+15,x,", "aisle"),
+    ("aisle,depth,item", "1.2345e+4,x,", "aisle"),
     ("aisle,depth,item", "1e+0,x,", "depth"),
     ("aisle,depth,item", "1e+0,1,", "item"),
     ("aisle,depth,item", "1e+0,1,nuts", "aisle"),
