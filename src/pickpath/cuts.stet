@@ -9,8 +9,8 @@ import ./cart_rules {
 import ./ladder { are_sorted_picks }
 import ./layout { Layout, Length }
 import ./route { Step }
+import ./ruler { Ruler, is_by_aisle }
 import ./rules { distance, is_route, no_route_is_shorter }
-import ./runs { Ruler, is_by_aisle }
 
 // The picks for one trip, and the length of their shortest route, in thousandths.
 internal data Run { picks: List<LoadedPick>, length: Int }

@@ -148,7 +148,7 @@ test "a long list gets the documented route" (seed: u64) {
 }
 
 test "900 picks in 150 aisles get the documented route" {
-  // The longest gap in an aisle is often half of it, so going through ties with dipping in.
+  // The longest stretch in an aisle is often half of it, so going through ties with dipping in.
   var rng = random.new(1)
   picks = List.filled_by(900, number => {
     Pick { aisle: 1 + rng.below(150), depth: Length(rng.below(7)), item: "item {number}" }

@@ -1,6 +1,6 @@
 // Why no route for a run is shorter than the ruler says. It tries every move in each column, so it
 // never falls behind any trip that comes to the run's picks.
-part of runs
+part of ruler
 
 spec fn is_floor_of(layout: Layout, floor: Floor) -> Bool {
   is_ladder_of(layout, [], floor.ladder)
@@ -96,11 +96,11 @@ proof fn keeps_up_with_pick(
 }
 
 spec fn is_widened(narrower: Spread?, depth: Int, spread: Spread?) -> Bool {
-  Spread { first, last, widest_gap } = spread else return false
+  Spread { first, last, longest_stretch } = spread else return false
   seen = narrower else return first == depth and last == depth
   first == seen.first
     and seen.last <= last == depth
-    and widest_gap >= max(seen.widest_gap, depth - seen.last)
+    and longest_stretch >= max(seen.longest_stretch, depth - seen.last)
 }
 
 proof fn covers_wider(

@@ -1,7 +1,7 @@
 // Why a trip's walking in any column comes down to one of the floor's moves, which crosses the same
 // gaps and is no longer. The sweep's lower bound shows that for a ladder that has the picks as its
 // stops, so this makes stops of the two picks where the trip may turn back, and uses that.
-part of runs
+part of ruler
 
 spec fn is_floor(floor: Floor) -> Bool {
   ladder = floor.ladder
@@ -24,25 +24,25 @@ spec fn is_walkable(ladder: Ladder, at: Size, move: Move) -> Bool {
   at < ladder.columns.size and can_be_walked(ladder, at, move.left, move.visit.shape, move.right)
 }
 
-// The trip stops at both ends of the spread, and leaves no wider gap between them.
+// The trip stops at both ends of the spread, and leaves no longer stretch between two stops.
 spec fn covers(ladder: Ladder, legs: [Leg], at: Int, spread: Spread?) -> Bool {
-  Spread { first, last, widest_gap } = spread else return true
+  Spread { first, last, longest_stretch } = spread else return true
   0 <= first <= last <= length_of(ladder, at)
     and visits(ladder, legs, at, first)
     and visits(ladder, legs, at, last)
     and every depth in first..last {
-      any gap: Span {
-        is_around(ladder, legs, at, depth, gap) and gap.far - gap.near <= widest_gap
+      any span: Span {
+        is_around(ladder, legs, at, depth, span) and span.far - span.near <= longest_stretch
       }
     }
 }
 
 spec data Span { near: Int, far: Int }
 
-spec fn is_around(ladder: Ladder, legs: [Leg], at: Int, depth: Int, gap: Span) -> Bool {
-  0 <= gap.near <= depth < gap.far <= length_of(ladder, at)
-    and visits(ladder, legs, at, gap.near)
-    and visits(ladder, legs, at, gap.far)
+spec fn is_around(ladder: Ladder, legs: [Leg], at: Int, depth: Int, span: Span) -> Bool {
+  0 <= span.near <= depth < span.far <= length_of(ladder, at)
+    and visits(ladder, legs, at, span.near)
+    and visits(ladder, legs, at, span.far)
 }
 
 // What `Floor.distance` works out, with no limit on its size.
@@ -56,7 +56,7 @@ spec fn visit_length(visit: Visit, length: Int, spread: Spread?) -> Int? {
     :skipped => if spread is none { 0 } else { none }
     :from_front => 2 * (try spread).last
     :from_back => 2 * (length - (try spread).first)
-    :from_both_ends => 2 * (length - (try spread).widest_gap)
+    :from_both_ends => 2 * (length - (try spread).longest_stretch)
     :through_once => if length > 0 { length } else { none }
     :through_twice => if length > 0 { 2 * length } else { none }
   }
@@ -126,12 +126,13 @@ proof fn visit_matches(ladder: Ladder, legs: [Leg], at: Size, spread: Spread?) {
     } else if seen.first > unpassed {
       dip_matches(ladder, legs, at, none, seen.first, visit)
     } else {
-      prove every gap: Span {
-        if is_around(ladder, legs, at, unpassed, gap) and gap.far - gap.near <= seen.widest_gap {
+      prove every span: Span {
+        if is_around(ladder, legs, at, unpassed, span)
+            and span.far - span.near <= seen.longest_stretch {
           stands_for(ladder, legs, at, spread, visit)
         }
       } by {
-        dip_matches(ladder, legs, at, gap.near, gap.far, visit)
+        dip_matches(ladder, legs, at, span.near, span.far, visit)
       }
     }
   } else {

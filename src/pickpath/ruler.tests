@@ -26,7 +26,7 @@ test "each run is as long as the best order of its picks" (seed: u64) {
   }
 }
 
-test "the widest gap is left out of an aisle, wherever it comes" {
+test "the longest stretch is left out of an aisle, wherever it comes" {
   depths: List<Length> = each([1, 17, 18, 19], [1, 2, 18, 19], [1, 2, 3, 19], [0, 0, 20, 20])
   middle = depths.map(depth => Pick { aisle: 2, depth, item: "a" })
   picks =

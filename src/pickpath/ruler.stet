@@ -46,7 +46,7 @@ data Floor {
 data Move { left: Gap, visit: Visit, right: Gap }
 
 // All that a route's length takes from the depths of one column's picks.
-data Spread { first: Int, last: Int, widest_gap: Int }
+data Spread { first: Int, last: Int, longest_stretch: Int }
 
 // The ways to use a column, with only the shortest of each kind. `can_be_walked` doesn't ask how
 // far a dip goes, so one shape stands for all of a kind.
@@ -134,10 +134,10 @@ internal fn Ruler.measure(self, picks: [Pick]) -> List<Int> {
 
 // `depth` is at least as deep as the others.
 fn widened(spread: Spread?, depth: Int) -> Spread {
-  Spread { first, last, widest_gap } = spread
-    else return Spread { first: depth, last: depth, widest_gap: 0 }
+  Spread { first, last, longest_stretch } = spread
+    else return Spread { first: depth, last: depth, longest_stretch: 0 }
 
-  Spread { first, last: depth, widest_gap: max(widest_gap, depth - last) }
+  Spread { first, last: depth, longest_stretch: max(longest_stretch, depth - last) }
 }
 
 fn least_sum(before: Distances, after: Distances) -> Int? {
@@ -281,7 +281,7 @@ fn Visit.distance(self, column_length: Int, spread: Spread?) -> Int? {
     :skipped => if spread is none { 0 } else { none }
     :from_front => 2 * (try spread).last
     :from_back => 2 * (column_length - (try spread).first)
-    :from_both_ends => 2 * (column_length - (try spread).widest_gap)
+    :from_both_ends => 2 * (column_length - (try spread).longest_stretch)
     :through_once => if column_length > 0 { column_length } else { none }
     :through_twice => if column_length > 0 { 2 * column_length } else { none }
   }
