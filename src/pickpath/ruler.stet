@@ -6,10 +6,10 @@ part proofs/measures, proofs/moves
 import ./ladder { Column, Ladder, Way, are_sorted_picks }
 import ./layout { Layout, Length }
 import ./picks { Pick }
-import ./proofs/routes { is_ladder_of, is_trip_to }
+import ./proofs/routes { is_ladder_of, is_closed_walk_to }
 import ./proofs/shapes { column_of, extra_columns, is_well_formed }
-import ./proofs/trips {
-  Leg, across, backs, fronts, is_trip, length_of, passes, visits, walked_from, walked_within,
+import ./proofs/walks {
+  Leg, across, backs, fronts, is_closed_walk, length_of, passes, visits, walked_from, walked_within,
 }
 import ./rules { no_route_is_shorter }
 import ./sweep { Gap, can_be_walked, gap_after, goes_through, joins, split }
@@ -30,8 +30,8 @@ internal type Ruler {
 }
   claim is_floor(@floor), is_floor_of(@layout, @floor)
   claim @before.size == @after.size == @floor.ladder.columns.size + 1
-  claim every at, distances in @before { bounds_trips_before(@floor.ladder, at, distances) }
-  claim every at, distances in @after { bounds_trips_after(@floor.ladder, at, distances) }
+  claim every at, distances in @before { bounds_walks_before(@floor.ladder, at, distances) }
+  claim every at, distances in @after { bounds_walks_after(@floor.ladder, at, distances) }
 
 // A ladder with no stop but the depot, and the moves that can be walked in its columns. Those only
 // depend on which side of the depot a column is.
@@ -67,13 +67,13 @@ internal fn Ruler.new(layout: Layout) -> Ruler {
   var before = List.filled(count + 1, at_either_end), after = before
   proof ends_are_bounds(floor.ladder)
   for at in 0..count {
-    invariant every done in 0..=at { bounds_trips_before(floor.ladder, done, before[done]) }
+    invariant every done in 0..=at { bounds_walks_before(floor.ladder, done, before[done]) }
 
     before[at + 1] = floor.step_right(at, none, before[at])
   }
 
   for at in reverse 0..count {
-    invariant every done in at..=count { bounds_trips_after(floor.ladder, done, after[done]) }
+    invariant every done in at..=count { bounds_walks_after(floor.ladder, done, after[done]) }
 
     after[at] = floor.step_left(at, after[at + 1])
   }
@@ -87,7 +87,7 @@ internal fn Ruler.measure(self, picks: [Pick]) -> List<Int> {
   proved require are_sorted_picks(@layout, picks), is_by_aisle(picks)
   claim result.size == picks.size
 
-  // No route is shorter. That some route is this short is tested, and checked for each trip.
+  // No route is shorter. That some route is this short is tested, and checked for each walk.
   claim every last, length in result {
     no_route_is_shorter(@layout, picks[..last + 1], Length.units(length))
   }
@@ -119,7 +119,7 @@ internal fn Ruler.measure(self, picks: [Pick]) -> List<Int> {
     proof keeps_up_with_pick(@floor.ladder, picks[..done + 1], at, narrower, spread, reached)
 
     walked = @floor.step_right(at, spread, reached)
-    length = least_sum(walked, @after[at + 1]) else panic("some round trip reaches every pick")
+    length = least_sum(walked, @after[at + 1]) else panic("some route reaches every pick")
     proof routes.bare_bound_carries_over(
       @layout,
       picks[..done + 1],
@@ -207,7 +207,7 @@ fn Floor.column_of(self, aisle: Int) -> Int {
 fn Floor.step_right(self, at: Size, spread: Spread?, before: Distances) -> Distances {
   proved require is_floor(self), at < @ladder.columns.size
   claim every legs: List<Leg> {
-    if is_trip(@ladder, legs)
+    if is_closed_walk(@ladder, legs)
         and covers(@ladder, legs, at, spread)
         and is_bound_before(@ladder, legs, at, before) {
       is_bound_before(@ladder, legs, at + 1, result)
@@ -238,7 +238,7 @@ fn Floor.step_right(self, at: Size, spread: Spread?, before: Distances) -> Dista
 fn Floor.step_left(self, at: Size, after: Distances) -> Distances {
   proved require is_floor(self), at < @ladder.columns.size
   claim every legs: List<Leg> {
-    if is_trip(@ladder, legs) and is_bound_after(@ladder, legs, at + 1, after) {
+    if is_closed_walk(@ladder, legs) and is_bound_after(@ladder, legs, at + 1, after) {
       is_bound_after(@ladder, legs, at, result)
     }
   } by {

@@ -1,7 +1,7 @@
 // Chooses how often a shortest route walks each stretch of floor, by Ratliff and Rosenthal's method
 // (Operations Research 31(3), 1983).
 //
-// Some stretches make a round trip if they're connected, and an even number of them meet at each
+// Some stretches make a closed walk if they're connected, and an even number of them meet at each
 // junction. To tell that for one column, it's enough to know how the gap on each side of it is
 // crossed. There are only six cases of that, so one sweep over the columns finds the best choice.
 part proofs/lower_bound, proofs/plans
@@ -9,8 +9,8 @@ part proofs/lower_bound, proofs/plans
 import ./ladder { Ladder, Spot, Way, is_dip_around, offers_every_way }
 import ./layout { max_total_length }
 import ./proofs/shapes { fits, is_well_formed }
-import ./proofs/trips {
-  Leg, across, backs, first_unpassed, fronts, is_trip, length_of, passes, walked_from,
+import ./proofs/walks {
+  Leg, across, backs, first_unpassed, fronts, is_closed_walk, length_of, passes, walked_from,
   walked_within,
 }
 
@@ -43,16 +43,16 @@ pub fn shortest_plan(ladder: Ladder) -> Plan {
   proved require is_well_formed(ladder)
   claim never panics
 
-  // Its choices make one round trip, of the length that it says.
+  // Its choices make one closed walk, of the length that it says.
   claim is_plan_for(ladder, result)
 
-  // No round trip that comes to every stop is shorter.
+  // No closed walk that comes to every stop is shorter.
   claim every legs: List<Leg> {
-    if is_trip(ladder, legs) { result.length <= walked_from(ladder, legs, 0) }
+    if is_closed_walk(ladder, legs) { result.length <= walked_from(ladder, legs, 0) }
   }
 
   rows = best_rows(ladder)
-  whole = rows[0][Int(Gap.unused)] else panic("some round trip reaches every stop")
+  whole = rows[0][Int(Gap.unused)] else panic("some route reaches every stop")
 
   var choices = List<Choice>(), left = Gap.unused
   for at, row in rows {
@@ -88,7 +88,7 @@ fn best_rows(ladder: Ladder) -> List<Row> {
 
   var rows: List<Row> = List.filled(ladder.columns.size, [none; 6]), row: Row = [none; 6]
   for at in reverse 0..ladder.columns.size {
-    // No trip does better, from this column on, than the latest row says.
+    // No walk does better, from this column on, than the latest row says.
     invariant at == ladder.columns.size or is_lower_bound(ladder, at, row)
     invariant at == ladder.columns.size or (is_usable(ladder, at, row) and rows[at] == row)
 
@@ -166,7 +166,7 @@ fn distance_from_gap(ladder: Ladder, at: Size, gap: Gap, next: Row) -> Int? {
     + best.distance
 }
 
-// Whether one round trip from the depot can use a column and the gaps beside it like this.
+// Whether one closed walk from the depot can use a column and the gaps beside it like this.
 internal fn can_be_walked(ladder: Ladder, at: Size, left: Gap, way: Way, right: Gap) -> Bool {
   require at < ladder.columns.size
 

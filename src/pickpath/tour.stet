@@ -5,10 +5,11 @@ import ./ladder { Ladder, Spot }
 import ./layout { Length }
 import ./picks { Pick }
 import ./proofs/paths {
-  are_joined, comes_to, distance_between, is_move_in, is_path, is_round_trip, path_length, walks_in,
+  are_joined, comes_to, distance_between, is_move_in, is_path, is_closed_path, path_length,
+  walks_in,
 }
 import ./proofs/shapes { column_of, has_every_pick, is_well_formed }
-import ./proofs/trips { across, is_in_order, is_spot, length_of }
+import ./proofs/walks { across, is_in_order, is_spot, length_of }
 import ./route { Point, Stop }
 import ./rules { apart }
 import ./sweep { Plan, gap_before, is_choice_for, is_plan_for }

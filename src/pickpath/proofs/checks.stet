@@ -8,9 +8,9 @@ import ../tour { is_stop_on, is_tour, spot_at, spots_of }
 import ./paths { are_joined, distance_between, path_length }
 import ./routes { is_ladder_of }
 import ./shapes { extra_columns, is_well_formed }
-import ./trips
+import ./walks
 
-// The stops make a round trip along the corridors, which collects each pick at its place.
+// The stops make a closed walk along the corridors, which collects each pick at its place.
 pub spec fn make_a_route(layout: Layout, stops: [Stop], picks: [Pick]) -> Bool {
   (every at, stop in stops { can_step_to(layout, point_before(stops, at), stop) })
     and point_before(stops, stops.size) is :depot
@@ -140,13 +140,13 @@ proof fn stop_agrees(layout: Layout, picks: [Pick], ladder: Ladder, stop: Stop) 
 
   require is_drawn_from(layout, picks, ladder),
     is_stop_on(ladder, stop),
-    trips.is_spot(ladder, spot)
+    walks.is_spot(ladder, spot)
 
   claim can_step_to(layout, stop.point, stop)
   claim depth_of(stop.point) == spot.depth
-  claim offset_of(layout, stop.point) == trips.front_offset(ladder, spot.column)
-  claim if spot.depth > 0 and spot.depth == trips.length_of(ladder, spot.column) {
+  claim offset_of(layout, stop.point) == walks.front_offset(ladder, spot.column)
+  claim if spot.depth > 0 and spot.depth == walks.length_of(ladder, spot.column) {
     back_offset_of(layout, stop.point) is some(offset)
-      and offset == trips.back_offset(ladder, spot.column)
+      and offset == walks.back_offset(ladder, spot.column)
   }
 }

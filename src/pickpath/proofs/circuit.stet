@@ -1,4 +1,4 @@
-// Why Hierholzer's method walks all of a plan's stretches, in one round trip.
+// Why Hierholzer's method walks all of a plan's stretches, in one closed walk.
 //
 // An even number of stretches meet at each junction, so the picker can only be stuck where the
 // latest loop began. A junction is finished once it has no exits left, so no stretch joins a
@@ -15,7 +15,7 @@ spec fn has_stretches_of(plan: Plan, whole: [Unwalked]) -> Bool {
   }
 }
 
-// `ending` is the end of the round trip, backward: the finished junctions, and then the one where
+// `ending` is the end of the closed walk, backward: the finished junctions, and then the one where
 // the latest loop began.
 spec fn is_under_way(
   ladder: Ladder,

@@ -2,7 +2,7 @@
 part of tour
 
 spec fn is_path_of(ladder: Ladder, plan: Plan, path: [Spot]) -> Bool {
-  is_round_trip(ladder, path)
+  is_closed_path(ladder, path)
     and path_length(ladder, path) == plan.length
     and every at in 0..ladder.columns.size {
       passes_stops(ladder, path, at, 0, length_of(ladder, at))

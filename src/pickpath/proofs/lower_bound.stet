@@ -1,12 +1,12 @@
-// Why no round trip is shorter than the sweep's plan. At each column, any trip comes down to a Way
+// Why no closed walk is shorter than the sweep's plan. At each column, any walk comes down to a Way
 // and two Gaps that `can_be_walked` allows, and that are no longer than what it really walks there.
 // The sweep tries all of those.
 part of sweep
 
-// The row's distances are no more than any trip walks from this column on.
+// The row's distances are no more than any walk walks from this column on.
 spec fn is_lower_bound(ladder: Ladder, at: Int, row: Row) -> Bool {
   every legs: List<Leg> {
-    if is_trip(ladder, legs) { is_bound_for(ladder, legs, at, row) }
+    if is_closed_walk(ladder, legs) { is_bound_for(ladder, legs, at, row) }
   }
 }
 
@@ -58,7 +58,7 @@ spec fn way_distance(way: Way, length: Int) -> Int {
   }
 }
 
-// The first depth in a column that the trip never passes, or else the column's length.
+// The first depth in a column that the walk never passes, or else the column's length.
 internal spec fn split(ladder: Ladder, legs: [Leg], at: Int) -> Int {
   first_unpassed(legs, at, 0, length_of(ladder, at))
 }
@@ -67,7 +67,7 @@ internal spec fn goes_through(ladder: Ladder, legs: [Leg], at: Int) -> Bool {
   length_of(ladder, at) > 0 and split(ladder, legs, at) == length_of(ladder, at)
 }
 
-// Whether the trip joins a column's two ends, in it or to the left of it.
+// Whether the walk joins a column's two ends, in it or to the left of it.
 internal spec fn joins(ladder: Ladder, legs: [Leg], at: Int) -> Bool {
   decreases at + 1
 
@@ -88,7 +88,7 @@ internal spec fn gap_after(ladder: Ladder, legs: [Leg], at: Int) -> Gap {
   if joins(ladder, legs, at) { :both_twice_joined } else { :both_twice_apart }
 }
 
-// The Way that the trip's walking in a column comes down to.
+// The Way that the walk's walking in a column comes down to.
 spec fn comes_down_to(ladder: Ladder, legs: [Leg], at: Size, way: Way) -> Bool {
   if at >= ladder.columns.size { return false }
   if not goes_through(ladder, legs, at) {
@@ -107,7 +107,7 @@ proof fn bound_extends(ladder: Ladder, at: Size, ways: [Way], row: Row, next: Ro
   claim is_lower_bound(ladder, at, row)
 
   prove every legs: List<Leg> {
-    if is_trip(ladder, legs) { is_bound_for(ladder, legs, at, row) }
+    if is_closed_walk(ladder, legs) { is_bound_for(ladder, legs, at, row) }
   } by {
     some_way_matches(ladder, legs, at, ways)
     if ways.first_where(way => comes_down_to(ladder, legs, at, way)) is some(way) {
@@ -125,16 +125,16 @@ proof fn some_way_matches(ladder: Ladder, legs: [Leg], at: Size, ways: [Way]) {
 proof fn bound_extends_for(ladder: Ladder, legs: [Leg], at: Size, way: Way, row: Row, next: Row) {
   spec (left, right) = (gap_after(ladder, legs, at - 1), gap_after(ladder, legs, at))
 
-  require is_trip(ladder, legs), comes_down_to(ladder, legs, at, way)
+  require is_closed_walk(ladder, legs), comes_down_to(ladder, legs, at, way)
   require beats(row[Int(left)], ladder, at, left, way, right, next)
   require at + 1 == ladder.columns.size or is_bound_for(ladder, legs, at + 1, next)
 
   claim is_bound_for(ladder, legs, at, row)
 
-  trip_can_be_walked(ladder, legs, at, way)
+  walk_can_be_walked(ladder, legs, at, way)
   way_is_no_longer(ladder, legs, at, way)
   gap_is_no_longer(ladder, legs, at)
-  trips.distance_splits(ladder, legs, at)
+  walks.distance_splits(ladder, legs, at)
   prove walked_from(ladder, legs, at + 1) >= 0
   prove if at + 1 == ladder.columns.size { fronts(legs, at) == 0 and backs(legs, at) == 0 }
 }
@@ -142,18 +142,18 @@ proof fn bound_extends_for(ladder: Ladder, legs: [Leg], at: Size, way: Way, row:
 internal proof fn gap_is_no_longer(ladder: Ladder, legs: [Leg], at: Size) {
   spec gap = gap_after(ladder, legs, at)
 
-  require is_trip(ladder, legs)
+  require is_closed_walk(ladder, legs)
 
   claim 0
     <= across(ladder, at, gap.front, gap.back)
     <= across(ladder, at, fronts(legs, at), backs(legs, at))
 
-  trips.gap_is_even(ladder, legs, at)
-  spec (front, back) = (trips.front_offset(ladder, at), trips.back_offset(ladder, at))
+  walks.gap_is_even(ladder, legs, at)
+  spec (front, back) = (walks.front_offset(ladder, at), walks.back_offset(ladder, at))
 
   // Each cross aisle is counted no more often than it's walked.
-  fewer_times(gap.front, fronts(legs, at), trips.front_offset(ladder, at + 1) - front)
-  fewer_times(gap.back, backs(legs, at), trips.back_offset(ladder, at + 1) - back)
+  fewer_times(gap.front, fronts(legs, at), walks.front_offset(ladder, at + 1) - front)
+  fewer_times(gap.back, backs(legs, at), walks.back_offset(ladder, at + 1) - back)
 }
 
 proof fn fewer_times(few: Int, many: Int, length: Int) {
@@ -164,7 +164,7 @@ proof fn fewer_times(few: Int, many: Int, length: Int) {
 internal proof fn way_is_no_longer(ladder: Ladder, legs: [Leg], at: Size, way: Way) {
   spec (length, unpassed) = (length_of(ladder, at), split(ladder, legs, at))
 
-  require is_trip(ladder, legs), comes_down_to(ladder, legs, at, way)
+  require is_closed_walk(ladder, legs), comes_down_to(ladder, legs, at, way)
 
   claim way_distance(way, length) <= walked_within(legs, at, length)
 
@@ -172,40 +172,40 @@ internal proof fn way_is_no_longer(ladder: Ladder, legs: [Leg], at: Size, way: W
   prove every depth in 0..length {
     (fronts(legs, at - 1) + passes(legs, at, depth) + fronts(legs, at)) % 2 == 0
   } by {
-    trips.junction_is_even(ladder, legs, at, depth)
+    walks.junction_is_even(ladder, legs, at, depth)
   }
 
   match way {
-    :through_once => trips.passes_add_up(legs, at, 0, length, 1)
-    :through_twice => trips.passes_add_up(legs, at, 0, length, 2)
+    :through_once => walks.passes_add_up(legs, at, 0, length, 1)
+    :through_twice => walks.passes_add_up(legs, at, 0, length, 2)
     :dips(from_front, from_back) => {
       spec turn = length - from_back
       prove every depth in turn..length { passes(legs, at, depth) > 0 } by {
-        trips.stop_is_reached(ladder, legs, at, unpassed, turn, depth)
+        walks.stop_is_reached(ladder, legs, at, unpassed, turn, depth)
       }
 
-      trips.passes_add_up(legs, at, 0, from_front, 2)
-      trips.passes_add_up(legs, at, from_front, turn, 0)
-      trips.passes_add_up(legs, at, turn, length, 2)
+      walks.passes_add_up(legs, at, 0, from_front, 2)
+      walks.passes_add_up(legs, at, from_front, turn, 0)
+      walks.passes_add_up(legs, at, turn, length, 2)
     }
   }
 }
 
-internal proof fn trip_can_be_walked(ladder: Ladder, legs: [Leg], at: Size, way: Way) {
+internal proof fn walk_can_be_walked(ladder: Ladder, legs: [Leg], at: Size, way: Way) {
   spec (left, right) = (gap_after(ladder, legs, at - 1), gap_after(ladder, legs, at))
 
-  require is_trip(ladder, legs), comes_down_to(ladder, legs, at, way)
+  require is_closed_walk(ladder, legs), comes_down_to(ladder, legs, at, way)
 
   claim can_be_walked(ladder, at, left, way, right)
 
   spec column = ladder.columns[at]
-  trips.gap_is_even(ladder, legs, at - 1)
-  trips.gap_is_even(ladder, legs, at)
-  trips.junction_is_even(ladder, legs, at, 0)
+  walks.gap_is_even(ladder, legs, at - 1)
+  walks.gap_is_even(ladder, legs, at)
+  walks.junction_is_even(ladder, legs, at, 0)
   odd_gap_is_joined(ladder, legs, at - 1)
   odd_gap_is_joined(ladder, legs, at)
   if not goes_through(ladder, legs, at) {
-    trips.junction_is_even(ladder, legs, at, split(ladder, legs, at))
+    walks.junction_is_even(ladder, legs, at, split(ladder, legs, at))
   }
 
   prove if column.length == 0 {
@@ -220,19 +220,19 @@ internal proof fn trip_can_be_walked(ladder: Ladder, legs: [Leg], at: Size, way:
     only_one_part(ladder, legs, at)
   }
 
-  prove if column.has_stop_at_front() { trips.visits(ladder, legs, at, 0) }
-  prove if column.has_stop_at_back() { trips.visits(ladder, legs, at, column.length) }
+  prove if column.has_stop_at_front() { walks.visits(ladder, legs, at, 0) }
+  prove if column.has_stop_at_back() { walks.visits(ladder, legs, at, column.length) }
 }
 
 proof fn odd_gap_is_joined(ladder: Ladder, legs: [Leg], at: Int) {
-  require is_trip(ladder, legs)
+  require is_closed_walk(ladder, legs)
   decreases at + 1
   claim if fronts(legs, at) % 2 == 1 { joins(ladder, legs, at) }
 
   if at >= 0 and not goes_through(ladder, legs, at) {
     odd_gap_is_joined(ladder, legs, at - 1)
-    trips.gap_is_even(ladder, legs, at - 1)
-    trips.junction_is_even(ladder, legs, at, split(ladder, legs, at))
+    walks.gap_is_even(ladder, legs, at - 1)
+    walks.junction_is_even(ladder, legs, at, split(ladder, legs, at))
     prove passes(legs, at, split(ladder, legs, at)) == 0
   }
 }
@@ -241,7 +241,7 @@ proof fn odd_gap_is_joined(ladder: Ladder, legs: [Leg], at: Int) {
 proof fn beyond_an_unused_gap(ladder: Ladder, legs: [Leg], at: Size) {
   spec gap = if at < ladder.depot { Int(at) } else { at - 1 }
 
-  require is_trip(ladder, legs), at < ladder.columns.size, at != ladder.depot
+  require is_closed_walk(ladder, legs), at < ladder.columns.size, at != ladder.depot
   require fronts(legs, gap) == 0, backs(legs, gap) == 0
 
   claim fronts(legs, at - 1) == 0,
@@ -250,7 +250,7 @@ proof fn beyond_an_unused_gap(ladder: Ladder, legs: [Leg], at: Size) {
     backs(legs, at) == 0
   claim passes(legs, at, 0) == 0, ladder.columns[at].depths.size == 0
 
-  trips.stays_on_one_side(ladder, legs, spot => spot.column <= gap)
+  walks.stays_on_one_side(ladder, legs, spot => spot.column <= gap)
 }
 
 // If a column's ends aren't joined, what's walked up to there falls into two parts. This says
@@ -271,10 +271,10 @@ proof fn parts_stay_apart(ladder: Ladder, legs: [Leg], at: Int, leg: Leg) {
   spec (from, to) =
     (is_with_front(ladder, legs, at, leg.from), is_with_front(ladder, legs, at, leg.to))
 
-  require trips.is_leg(ladder, leg), legs.has(leg), not joins(ladder, legs, at)
+  require walks.is_leg(ladder, leg), legs.has(leg), not joins(ladder, legs, at)
   decreases at + 1
 
-  claim if trips.crosses_gap(leg, at) { (from or to) == (leg.from.depth == 0) } else { from == to }
+  claim if walks.crosses_gap(leg, at) { (from or to) == (leg.from.depth == 0) } else { from == to }
 
   if at > 0 and fronts(legs, at - 1) > 0 and backs(legs, at - 1) > 0 {
     parts_stay_apart(ladder, legs, at - 1, leg)
@@ -286,11 +286,11 @@ spec fn side_of(ladder: Ladder, legs: [Leg], at: Int, spot: Spot) -> Bool {
   if spot.column > at { fronts(legs, at) > 0 } else { is_with_front(ladder, legs, at, spot) }
 }
 
-// Unless both parts go on, they never meet, so the trip is all in one of them.
+// Unless both parts go on, they never meet, so the walk is all in one of them.
 proof fn only_one_part(ladder: Ladder, legs: [Leg], at: Size) {
   spec is_front = side_of(ladder, legs, at, ladder.depot_spot())
 
-  require is_trip(ladder, legs), at < ladder.columns.size, not joins(ladder, legs, at)
+  require is_closed_walk(ladder, legs), at < ladder.columns.size, not joins(ladder, legs, at)
   require fronts(legs, at) == 0 or backs(legs, at) == 0
 
   claim if is_front {
@@ -303,12 +303,12 @@ proof fn only_one_part(ladder: Ladder, legs: [Leg], at: Size) {
 
   prove every leg in legs {
     side_of(ladder, legs, at, leg.from) == side_of(ladder, legs, at, leg.to)
-      and if trips.crosses_gap(leg, at - 1) or trips.crosses_gap(leg, at) {
+      and if walks.crosses_gap(leg, at - 1) or walks.crosses_gap(leg, at) {
         side_of(ladder, legs, at, leg.from) == (leg.from.depth == 0)
       }
   } by {
     parts_stay_apart(ladder, legs, at, leg)
   }
 
-  trips.stays_on_one_side(ladder, legs, spot => side_of(ladder, legs, at, spot))
+  walks.stays_on_one_side(ladder, legs, spot => side_of(ladder, legs, at, spot))
 }

@@ -1,5 +1,5 @@
 // Why no route for a run is shorter than the ruler says. It tries every move in each column, so it
-// never falls behind any trip that comes to the run's picks.
+// never falls behind any walk that comes to the run's picks.
 part of ruler
 
 spec fn is_floor_of(layout: Layout, floor: Floor) -> Bool {
@@ -23,24 +23,24 @@ spec fn is_bound_after(ladder: Ladder, legs: [Leg], at: Int, after: Distances) -
     and walked <= walked_from(ladder, legs, at)
 }
 
-spec fn bounds_trips_before(ladder: Ladder, at: Int, before: Distances) -> Bool {
+spec fn bounds_walks_before(ladder: Ladder, at: Int, before: Distances) -> Bool {
   every legs: List<Leg> {
-    if is_trip(ladder, legs) { is_bound_before(ladder, legs, at, before) }
+    if is_closed_walk(ladder, legs) { is_bound_before(ladder, legs, at, before) }
   }
 }
 
-spec fn bounds_trips_after(ladder: Ladder, at: Int, after: Distances) -> Bool {
+spec fn bounds_walks_after(ladder: Ladder, at: Int, after: Distances) -> Bool {
   every legs: List<Leg> {
-    if is_trip(ladder, legs) { is_bound_after(ladder, legs, at, after) }
+    if is_closed_walk(ladder, legs) { is_bound_after(ladder, legs, at, after) }
   }
 }
 
 proof fn ends_are_bounds(ladder: Ladder) {
-  claim bounds_trips_before(ladder, 0, at_either_end)
-  claim bounds_trips_after(ladder, ladder.columns.size, at_either_end)
+  claim bounds_walks_before(ladder, 0, at_either_end)
+  claim bounds_walks_after(ladder, ladder.columns.size, at_either_end)
 
   prove every legs: List<Leg> {
-    if is_trip(ladder, legs) {
+    if is_closed_walk(ladder, legs) {
       (fronts(legs, -1) == 0 and backs(legs, -1) == 0)
         and (fronts(legs, ladder.columns.size - 1) == 0
           and backs(legs, ladder.columns.size - 1) == 0)
@@ -56,7 +56,7 @@ spec fn is_no_more(least: Int?, walked: Int?, step: Int?) -> Bool {
   least is some(found) and found <= so_far + further
 }
 
-// The ruler has come to this column, and walked no further than any trip to these picks.
+// The ruler has come to this column, and walked no further than any walk to these picks.
 spec fn keeps_up(
   ladder: Ladder,
   picks: [Pick],
@@ -65,7 +65,7 @@ spec fn keeps_up(
   reached: Distances,
 ) -> Bool {
   every legs: List<Leg> {
-    if is_trip_to(ladder, picks, legs) {
+    if is_closed_walk_to(ladder, picks, legs) {
       covers(ladder, legs, at, spread) and is_bound_before(ladder, legs, at, reached)
     }
   }
@@ -87,7 +87,7 @@ proof fn keeps_up_with_pick(
   claim keeps_up(ladder, picks, at, spread, reached)
 
   prove every legs: List<Leg> {
-    if is_trip_to(ladder, picks, legs) {
+    if is_closed_walk_to(ladder, picks, legs) {
       covers(ladder, legs, at, spread) and is_bound_before(ladder, legs, at, reached)
     }
   } by {

@@ -1,6 +1,6 @@
-// Why a trip's walking in any column comes down to one of the floor's moves, which crosses the same
+// Why a walk's walking in any column comes down to one of the floor's moves, which crosses the same
 // gaps and is no longer. The sweep's lower bound shows that for a ladder that has the picks as its
-// stops, so this makes stops of the two picks where the trip may turn back, and uses that.
+// stops, so this makes stops of the two picks where the walk may turn back, and uses that.
 part of ruler
 
 spec fn is_floor(floor: Floor) -> Bool {
@@ -24,7 +24,7 @@ spec fn is_walkable(ladder: Ladder, at: Size, move: Move) -> Bool {
   at < ladder.columns.size and can_be_walked(ladder, at, move.left, move.visit.shape, move.right)
 }
 
-// The trip stops at both ends of the spread, and leaves no longer stretch between two stops.
+// The walk stops at both ends of the spread, and leaves no longer stretch between two stops.
 spec fn covers(ladder: Ladder, legs: [Leg], at: Int, spread: Spread?) -> Bool {
   Spread { first, last, longest_stretch } = spread else return true
   0 <= first <= last <= length_of(ladder, at)
@@ -86,7 +86,7 @@ proof fn move_matches(floor: Floor, legs: [Leg], at: Size, spread: Spread?) {
   spec ladder = floor.ladder
   spec move = move_between(ladder, legs, at, matching_visit(ladder, legs, at, spread))
 
-  require is_floor(floor), is_trip(ladder, legs), at < ladder.columns.size
+  require is_floor(floor), is_closed_walk(ladder, legs), at < ladder.columns.size
   require covers(ladder, legs, at, spread)
 
   claim floor.moves(at).has(move)
@@ -96,7 +96,7 @@ proof fn move_matches(floor: Floor, legs: [Leg], at: Size, spread: Spread?) {
   visit_matches(ladder, legs, at, spread)
   is_listed(floor, at, move)
   sweep.gap_is_no_longer(ladder, legs, at)
-  trips.distance_splits(ladder, legs, at)
+  walks.distance_splits(ladder, legs, at)
 }
 
 proof fn is_listed(floor: Floor, at: Size, move: Move) {
@@ -116,7 +116,9 @@ spec fn stops_only_at_depot(ladder: Ladder, at: Size) -> Bool {
 proof fn visit_matches(ladder: Ladder, legs: [Leg], at: Size, spread: Spread?) {
   spec (visit, unpassed) = (matching_visit(ladder, legs, at, spread), split(ladder, legs, at))
 
-  require is_trip(ladder, legs), stops_only_at_depot(ladder, at), covers(ladder, legs, at, spread)
+  require is_closed_walk(ladder, legs),
+    stops_only_at_depot(ladder, at),
+    covers(ladder, legs, at, spread)
 
   claim stands_for(ladder, legs, at, spread, visit)
 
@@ -136,16 +138,18 @@ proof fn visit_matches(ladder: Ladder, legs: [Leg], at: Size, spread: Spread?) {
       }
     }
   } else {
-    sweep.trip_can_be_walked(ladder, legs, at, visit.shape)
+    sweep.walk_can_be_walked(ladder, legs, at, visit.shape)
     sweep.way_is_no_longer(ladder, legs, at, visit.shape)
   }
 }
 
-// The trip comes to `near` from the front, and to `far` from the back.
+// The walk comes to `near` from the front, and to `far` from the back.
 proof fn dip_matches(ladder: Ladder, legs: [Leg], at: Size, near: Int?, far: Int?, visit: Visit) {
   spec (length, unpassed) = (length_of(ladder, at), split(ladder, legs, at))
 
-  require is_trip(ladder, legs), stops_only_at_depot(ladder, at), not goes_through(ladder, legs, at)
+  require is_closed_walk(ladder, legs),
+    stops_only_at_depot(ladder, at),
+    not goes_through(ladder, legs, at)
   require if near is some(depth) { 0 <= depth <= unpassed and visits(ladder, legs, at, depth) }
   require if far is some(depth) {
     unpassed < depth <= length and visits(ladder, legs, at, depth)
@@ -163,9 +167,9 @@ proof fn dip_matches(ladder: Ladder, legs: [Leg], at: Size, near: Int?, far: Int
   spec marked = Ladder { columns: ladder.columns.with_item_at(at, column), depot: ladder.depot }
   spec way: Way = :dips(near else 0, length - (far else length))
 
-  prove is_trip(marked, legs)
+  prove is_closed_walk(marked, legs)
   joins_alike(ladder, marked, legs, at)
-  sweep.trip_can_be_walked(marked, legs, at, way)
+  sweep.walk_can_be_walked(marked, legs, at, way)
   sweep.way_is_no_longer(marked, legs, at, way)
 }
 

@@ -1,9 +1,9 @@
 // Why a plan is in one piece, and so what Hierholzer's method has walked when it ends.
 part of tour
 
-// A round trip that walks all of the plan but its dips, and comes to where each of those begins.
+// A closed walk that walks all of the plan but its dips, and comes to where each of those begins.
 spec fn is_circuit_of(ladder: Ladder, plan: Plan, junctions: [Spot]) -> Bool {
-  is_round_trip(ladder, junctions)
+  is_closed_path(ladder, junctions)
     and (every spot in junctions { is_junction(ladder, spot) })
     and path_length(ladder, junctions) + dips_length(plan, plan.choices.size) == plan.length
     and every at, choice in plan.choices {

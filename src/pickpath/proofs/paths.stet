@@ -1,7 +1,7 @@
 // A path is the spots that a picker passes on a ladder, in order.
 import ../ladder { Ladder, Spot }
 import ../rules { apart }
-import ./trips { Leg, back_offset, front_offset, is_leg, is_spot }
+import ./walks { Leg, back_offset, front_offset, is_leg, is_spot }
 
 // One corridor joins each spot to the next.
 pub spec fn is_path(ladder: Ladder, path: [Spot]) -> Bool {
@@ -9,7 +9,7 @@ pub spec fn is_path(ladder: Ladder, path: [Spot]) -> Bool {
     and every at in 1..path.size { are_joined(ladder, path[at - 1], path[at]) }
 }
 
-pub spec fn is_round_trip(ladder: Ladder, path: [Spot]) -> Bool {
+pub spec fn is_closed_path(ladder: Ladder, path: [Spot]) -> Bool {
   is_path(ladder, path)
     and path.size > 0
     and path[0] == ladder.depot_spot()

@@ -34,8 +34,8 @@ pub spec fn length_of_choice(ladder: Ladder, at: Int, way: Way, gap: Gap) -> Int
 spec fn floor_from(ladder: Ladder, at: Int) -> Int {
   end = ladder.columns.size
   ladder.columns[at.clamp(0, end)..].sum(column => column.length)
-    + (trips.front_offset(ladder, end) - trips.front_offset(ladder, at))
-    + (trips.back_offset(ladder, end) - trips.back_offset(ladder, at))
+    + (walks.front_offset(ladder, end) - walks.front_offset(ladder, at))
+    + (walks.back_offset(ladder, end) - walks.back_offset(ladder, at))
 }
 
 // Twice the most that the aisles, the front and the back can add up to.

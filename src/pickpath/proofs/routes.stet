@@ -1,12 +1,12 @@
-// Any route in the warehouse is a trip of the same length on its ladder. So what the sweep proves
-// of trips holds for routes.
+// Any route in the warehouse is a walk of the same length on its ladder. So what the sweep proves
+// of walks holds for routes.
 import ../ladder { Column, Ladder, Spot }
 import ../layout { Aisle, Layout, Length }
 import ../picks { Pick }
 import ../route { Point, Step }
 import ../rules { depth_of, is_point, is_route, keeps_to_corridor, offset_of }
 import ./shapes { column_of, extra_columns }
-import ./trips { Leg, is_leg, is_trip, part_from, visits, walked_from }
+import ./walks { Leg, is_leg, is_closed_walk, part_from, visits, walked_from }
 
 pub spec fn is_ladder_of(layout: Layout, picks: [Pick], ladder: Ladder) -> Bool {
   has_shape_of(layout, ladder) and every at, column in ladder.columns {
@@ -20,7 +20,7 @@ pub spec fn is_ladder_of(layout: Layout, picks: [Pick], ladder: Ladder) -> Bool 
 
 spec fn has_shape_of(layout: Layout, ladder: Ladder) -> Bool {
   columns = ladder.columns
-  trips.is_in_order(ladder)
+  walks.is_in_order(ladder)
     and layout.aisles.size <= columns.size <= layout.aisles.size + 1
     and columns[ladder.depot].front_offset == layout.depot.units
     and (every at, aisle in layout.aisles {
@@ -67,7 +67,7 @@ spec fn legs_of(layout: Layout, ladder: Ladder, steps: [Step]) -> [Leg] {
 pub proof fn bound_carries_over(layout: Layout, picks: [Pick], ladder: Ladder, length: Length) {
   require is_ladder_of(layout, picks, ladder)
   require every legs: List<Leg> {
-    if is_trip(ladder, legs) { length.units <= walked_from(ladder, legs, 0) }
+    if is_closed_walk(ladder, legs) { length.units <= walked_from(ladder, legs, 0) }
   }
 
   claim rules.no_route_is_shorter(layout, picks, length)
@@ -75,14 +75,14 @@ pub proof fn bound_carries_over(layout: Layout, picks: [Pick], ladder: Ladder, l
   prove every steps: List<Step> {
     if is_route(layout, picks, steps) { rules.distance(steps) >= length.units }
   } by {
-    route_is_trip(layout, picks, ladder, steps)
+    route_is_walk(layout, picks, ladder, steps)
     lengths_agree(layout, ladder, steps)
   }
 }
 
-// The trip comes to each of these picks, though they needn't be stops of the ladder.
-pub spec fn is_trip_to(ladder: Ladder, picks: [Pick], legs: [Leg]) -> Bool {
-  is_trip(ladder, legs) and every pick in picks {
+// The walk comes to each of these picks, though they needn't be stops of the ladder.
+pub spec fn is_closed_walk_to(ladder: Ladder, picks: [Pick], legs: [Leg]) -> Bool {
+  is_closed_walk(ladder, legs) and every pick in picks {
     visits(ladder, legs, column_of(ladder, pick.aisle), pick.depth.units)
   }
 }
@@ -97,7 +97,7 @@ pub proof fn bare_bound_carries_over(
   require is_ladder_of(layout, [], ladder)
   require ladder.columns.size == layout.aisles.size + extra_columns(ladder)
   require every legs: List<Leg> {
-    if is_trip_to(ladder, picks, legs) { length.units <= walked_from(ladder, legs, 0) }
+    if is_closed_walk_to(ladder, picks, legs) { length.units <= walked_from(ladder, legs, 0) }
   }
 
   claim rules.no_route_is_shorter(layout, picks, length)
@@ -106,7 +106,7 @@ pub proof fn bare_bound_carries_over(
     if is_route(layout, picks, steps) { rules.distance(steps) >= length.units }
   } by {
     spec legs = legs_of(layout, ladder, steps)
-    route_is_trip(layout, picks, ladder, steps)
+    route_is_walk(layout, picks, ladder, steps)
     lengths_agree(layout, ladder, steps)
     prove every pick in picks {
       visits(ladder, legs, column_of(ladder, pick.aisle), pick.depth.units)
@@ -116,12 +116,12 @@ pub proof fn bare_bound_carries_over(
   }
 }
 
-proof fn route_is_trip(layout: Layout, picks: [Pick], ladder: Ladder, steps: [Step]) {
+proof fn route_is_walk(layout: Layout, picks: [Pick], ladder: Ladder, steps: [Step]) {
   spec legs = legs_of(layout, ladder, steps)
 
   require is_ladder_of(layout, picks, ladder), is_route(layout, picks, steps)
 
-  claim is_trip(ladder, legs)
+  claim is_closed_walk(ladder, legs)
 
   prove every step in steps { is_leg(ladder, leg_of(layout, ladder, step)) }
 
@@ -158,6 +158,6 @@ proof fn point_is_spot(layout: Layout, ladder: Ladder, point: Point) {
 
   require has_shape_of(layout, ladder), is_point(layout, point)
 
-  claim trips.is_spot(ladder, spot), spot.depth == depth_of(point)
-  claim trips.front_offset(ladder, spot.column) == offset_of(layout, point)
+  claim walks.is_spot(ladder, spot), spot.depth == depth_of(point)
+  claim walks.front_offset(ladder, spot.column) == offset_of(layout, point)
 }

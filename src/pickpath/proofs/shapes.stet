@@ -2,7 +2,7 @@
 import ../ladder { Column, Ladder, Way }
 import ../layout { max_total_length }
 import ../picks { Pick }
-import ./trips { is_in_order, length_of }
+import ./walks { is_in_order, length_of }
 
 pub spec fn is_well_formed(ladder: Ladder) -> Bool {
   is_in_order(ladder)
@@ -17,7 +17,7 @@ pub spec fn is_well_formed(ladder: Ladder) -> Bool {
         // it had reached the next column already.
         at == ladder.depot
           and column.aisle is none
-          and column.back_offset == trips.back_offset(ladder, at + 1)
+          and column.back_offset == walks.back_offset(ladder, at + 1)
       }
     }
 }

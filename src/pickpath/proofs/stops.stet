@@ -1,8 +1,8 @@
-// Why keeping just the turns and the picks of a path leaves a round trip of the same length, which
+// Why keeping just the turns and the picks of a path leaves a closed walk of the same length, which
 // collects each pick once.
 part of tour
 
-// The stops make a round trip of this length, and collect each pick at its own place.
+// The stops make a closed walk of this length, and collect each pick at its own place.
 internal spec fn is_tour(ladder: Ladder, picks: [Pick], stops: [Stop], length: Int) -> Bool {
   is_path(ladder, spots_of(ladder, stops))
     and path_length(ladder, spots_of(ladder, stops)) == length
@@ -70,14 +70,14 @@ spec fn is_shortcut(ladder: Ladder, path: [Spot], at: Int, kept: [Spot]) -> Bool
 }
 
 proof fn stops_here(ladder: Ladder, path: [Spot], at: Size, kept: [Spot]) {
-  require is_round_trip(ladder, path), at < path.size, is_shortcut(ladder, path, at, kept)
+  require is_closed_path(ladder, path), at < path.size, is_shortcut(ladder, path, at, kept)
   claim is_shortcut(ladder, path, at + 1, kept + [path[at]])
 }
 
 // Two moves with one heading are along one corridor, and add up to a single move.
 proof fn walks_past(ladder: Ladder, path: [Spot], at: Size, kept: [Spot]) {
   require is_in_order(ladder),
-    is_round_trip(ladder, path),
+    is_closed_path(ladder, path),
     at < path.size,
     is_shortcut(ladder, path, at, kept)
   require at == 0

@@ -1,13 +1,13 @@
-// Facts about any round trip on a ladder, however it wanders. They all come from drawing a line
-// around some spots: a round trip crosses that line an even number of times, and if it never does,
+// Facts about any closed walk on a ladder, however it wanders. They all come from drawing a line
+// around some spots: a closed walk crosses that line an even number of times, and if it never does,
 // it stays on the depot's side.
 import ../ladder { Ladder, Spot }
 import ../rules { apart }
 
 pub data Leg { from: Spot, to: Spot }
 
-// A round trip from the depot that comes to every stop.
-pub spec fn is_trip(ladder: Ladder, legs: [Leg]) -> Bool {
+// A closed walk from the depot that comes to every stop.
+pub spec fn is_closed_walk(ladder: Ladder, legs: [Leg]) -> Bool {
   is_in_order(ladder)
     and (every leg in legs { is_leg(ladder, leg) })
     and (every at, leg in legs { leg.from == position(ladder, legs, at) })
@@ -86,14 +86,14 @@ pub spec fn passes(legs: [Leg], column: Int, depth: Int) -> Int {
 
 // The line is drawn down a gap.
 pub proof fn gap_is_even(ladder: Ladder, legs: [Leg], column: Int) {
-  require is_trip(ladder, legs)
+  require is_closed_walk(ladder, legs)
   claim (fronts(legs, column) + backs(legs, column)) % 2 == 0
 
   gap_parity(ladder, legs, column, legs.size)
 }
 
 proof fn gap_parity(ladder: Ladder, legs: [Leg], column: Int, done: Int) {
-  require is_trip(ladder, legs), 0 <= done <= legs.size
+  require is_closed_walk(ladder, legs), 0 <= done <= legs.size
   decreases done
   claim ((fronts(legs[..done], column) + backs(legs[..done], column)) % 2 == 0)
     == ((position(ladder, legs, done).column <= column) == (ladder.depot <= column))
@@ -103,14 +103,14 @@ proof fn gap_parity(ladder: Ladder, legs: [Leg], column: Int, done: Int) {
 
 // The line is drawn around the front of a column, as far as `depth`.
 pub proof fn junction_is_even(ladder: Ladder, legs: [Leg], column: Int, depth: Int) {
-  require is_trip(ladder, legs), 0 <= depth < max(length_of(ladder, column), 1)
+  require is_closed_walk(ladder, legs), 0 <= depth < max(length_of(ladder, column), 1)
   claim (fronts(legs, column - 1) + passes(legs, column, depth) + fronts(legs, column)) % 2 == 0
 
   junction_parity(ladder, legs, column, depth, legs.size)
 }
 
 proof fn junction_parity(ladder: Ladder, legs: [Leg], column: Int, depth: Int, done: Int) {
-  require is_trip(ladder, legs), 0 <= depth < max(length_of(ladder, column), 1)
+  require is_closed_walk(ladder, legs), 0 <= depth < max(length_of(ladder, column), 1)
   require 0 <= done <= legs.size
   decreases done
 
@@ -123,7 +123,7 @@ proof fn junction_parity(ladder: Ladder, legs: [Leg], column: Int, depth: Int, d
 }
 
 pub proof fn stays_on_one_side(ladder: Ladder, legs: [Leg], side: fn(Spot) -> Bool) {
-  require is_trip(ladder, legs), every leg in legs { side(leg.from) == side(leg.to) }
+  require is_closed_walk(ladder, legs), every leg in legs { side(leg.from) == side(leg.to) }
   claim every leg in legs {
     side(leg.from) == side(ladder.depot_spot()) and side(leg.to) == side(ladder.depot_spot())
   }
@@ -138,7 +138,7 @@ pub proof fn stop_is_reached(
   stop: Int,
   high: Int,
 ) {
-  require is_trip(ladder, legs), visits(ladder, legs, column, stop)
+  require is_closed_walk(ladder, legs), visits(ladder, legs, column, stop)
   require 0 <= low < stop <= high < length_of(ladder, column)
   claim passes(legs, column, low) > 0 or passes(legs, column, high) > 0
 
