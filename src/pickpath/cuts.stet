@@ -58,7 +58,7 @@ fn best_cuts(layout: Layout, picks: [LoadedPick], capacity: Load) -> List<Cut> {
   proved require makes_sense(layout, picks, capacity), is_in_order(picks)
   claim result.size == picks.size + 1, result[picks.size].length == 0
   claim no_cut_is_shorter(layout, picks, capacity, result[0].length)
-  claim every start in 0..picks.size { fits(picks, capacity, start, result[start].end) }
+  claim every start in 0..picks.size { fits_cart(picks, capacity, start, result[start].end) }
 
   (ruler, places) = (Ruler.new(layout), without_loads(picks))
   var cuts = List.filled(picks.size + 1, Cut { end: picks.size, length: 0, trip_count: 0 })

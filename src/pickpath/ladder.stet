@@ -3,7 +3,7 @@
 import ./layout { Layout }
 import ./picks { Pick }
 import ./proofs/routes { has_only_picks, is_column_of, is_ladder_of }
-import ./proofs/shapes { fits, has_every_pick, has_stops_in_order, is_well_formed }
+import ./proofs/shapes { has_every_pick, has_stops_in_order, is_way_for, is_well_formed }
 import ./rules { is_in_warehouse }
 
 // An aisle, or the place of a depot that isn't in front of an aisle.
@@ -129,7 +129,7 @@ pub fn Column.ways(self) -> List<Way> {
   proved require has_stops_in_order(self)
   claim never panics
   claim offers_every_way(self, result)
-  claim every way in result { fits(self, way) }
+  claim every way in result { is_way_for(self, way) }
 
   if @length == 0 { return [:dips(0, 0)] }
 

@@ -6,10 +6,11 @@ part proofs/measures, proofs/moves
 import ./ladder { Column, Ladder, Way, are_sorted_picks }
 import ./layout { Layout, Length }
 import ./picks { Pick }
-import ./proofs/routes { is_ladder_of, is_closed_walk_to }
+import ./proofs/routes { is_closed_walk_to, is_ladder_of }
 import ./proofs/shapes { column_of, extra_columns, is_well_formed }
 import ./proofs/walks {
-  Leg, across, backs, fronts, is_closed_walk, length_of, passes, visits, walked_from, walked_within,
+  Leg, across, backs, fronts, is_closed_walk, length_of_column, passes, visits, walked_from,
+  walked_within,
 }
 import ./rules { no_route_is_shorter }
 import ./sweep { Gap, can_be_walked, gap_after, goes_through, joins, split }

@@ -8,9 +8,9 @@ part proofs/lower_bound, proofs/plans
 
 import ./ladder { Ladder, Spot, Way, is_dip_around, offers_every_way }
 import ./layout { max_total_length }
-import ./proofs/shapes { fits, is_well_formed }
+import ./proofs/shapes { is_way_for, is_well_formed }
 import ./proofs/walks {
-  Leg, across, backs, first_unpassed, fronts, is_closed_walk, length_of, passes, walked_from,
+  Leg, across, backs, first_unpassed, fronts, is_closed_walk, length_of_column, passes, walked_from,
   walked_within,
 }
 
@@ -122,7 +122,7 @@ fn best_choice(ladder: Ladder, at: Size, left: Gap, ways: [Way], next: Row) -> B
   require at < ladder.columns.size
   proved require is_well_formed(ladder),
     at + 1 == ladder.columns.size or is_usable(ladder, at + 1, next)
-  proved require every way in ways { fits(ladder.columns[at], way) }
+  proved require every way in ways { is_way_for(ladder.columns[at], way) }
   claim never panics
   claim beats_all(result, ladder, at, left, ways, next)
   claim if result is some(found) { is_sound(found, ladder, at, left, next) }

@@ -5,11 +5,11 @@ import ./ladder { Ladder, Spot }
 import ./layout { Length }
 import ./picks { Pick }
 import ./proofs/paths {
-  are_joined, comes_to, distance_between, is_move_in, is_path, is_closed_path, path_length,
+  are_joined, comes_to, distance_between, is_closed_path, is_move_in, is_path, path_length,
   walks_in,
 }
 import ./proofs/shapes { column_of, has_every_pick, is_well_formed }
-import ./proofs/walks { across, is_in_order, is_spot, length_of }
+import ./proofs/walks { across, has_columns_in_order, is_spot, length_of_column }
 import ./route { Point, Stop }
 import ./rules { apart }
 import ./sweep { Plan, gap_before, is_choice_for, is_plan_for }
@@ -55,7 +55,7 @@ internal fn stops_in_order(ladder: Ladder, plan: Plan, picks: [Pick]) -> List<St
   // The path passes every pick, so none is left.
   prove every pick in picks { not is_waiting(waiting, pick) } by {
     spec column = column_of(ladder, pick.aisle)
-    prove passes_stops(ladder, path, column, 0, length_of(ladder, column))
+    prove passes_stops(ladder, path, column, 0, length_of_column(ladder, column))
     prove comes_to(path, column, pick.depth.units)
   }
 
@@ -112,7 +112,7 @@ fn spots_in_order(ladder: Ladder, plan: Plan) -> List<Spot> {
 
   proof every_dip_is_made(ladder, plan, junctions, plan.choices.size)
   prove every at in 0..ladder.columns.size {
-    passes_stops(ladder, path, at, 0, length_of(ladder, at))
+    passes_stops(ladder, path, at, 0, length_of_column(ladder, at))
   } by {
     every_stop_is_passed(ladder, plan, junctions, path, at)
   }

@@ -2,7 +2,7 @@
 part of cuts
 
 // The picks from `start` to `end` can be one trip.
-spec fn fits(picks: [LoadedPick], capacity: Load, start: Int, end: Int) -> Bool {
+spec fn fits_cart(picks: [LoadedPick], capacity: Load, start: Int, end: Int) -> Bool {
   0 <= start < end <= picks.size and load_of(picks[start..end]) <= capacity.units
 }
 

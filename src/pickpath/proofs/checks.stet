@@ -145,7 +145,7 @@ proof fn stop_agrees(layout: Layout, picks: [Pick], ladder: Ladder, stop: Stop) 
   claim can_step_to(layout, stop.point, stop)
   claim depth_of(stop.point) == spot.depth
   claim offset_of(layout, stop.point) == walks.front_offset(ladder, spot.column)
-  claim if spot.depth > 0 and spot.depth == walks.length_of(ladder, spot.column) {
+  claim if spot.depth > 0 and spot.depth == walks.length_of_column(ladder, spot.column) {
     back_offset_of(layout, stop.point) is some(offset)
       and offset == walks.back_offset(ladder, spot.column)
   }

@@ -86,7 +86,7 @@ proof fn starts_well(ladder: Ladder, plan: Plan, whole: [Unwalked]) {
 
   prove every at in 0..whole.size {
     back_times(ladder, whole, at) == whole[at].back
-      and (length_of(ladder, at) > 0 or whole[at].aisle == 0)
+      and (length_of_column(ladder, at) > 0 or whole[at].aisle == 0)
   }
 
   // The sweep only allows choices that leave an even number of stretches at each junction.

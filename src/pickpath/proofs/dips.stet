@@ -5,7 +5,7 @@ spec fn is_path_of(ladder: Ladder, plan: Plan, path: [Spot]) -> Bool {
   is_closed_path(ladder, path)
     and path_length(ladder, path) == plan.length
     and every at in 0..ladder.columns.size {
-      passes_stops(ladder, path, at, 0, length_of(ladder, at))
+      passes_stops(ladder, path, at, 0, length_of_column(ladder, at))
     }
 }
 
@@ -52,7 +52,11 @@ spec fn dips_from(ladder: Ladder, plan: Plan, junctions: [Spot], end: Int) -> In
   (from_front, from_back) = dips_at(plan, end - 1)
   dips_from(ladder, plan, junctions, end - 1)
     + (if comes_to(junctions, end - 1, 0) { 2 * from_front } else { 0 })
-    + (if comes_to(junctions, end - 1, length_of(ladder, end - 1)) { 2 * from_back } else { 0 })
+    + (if comes_to(junctions, end - 1, length_of_column(ladder, end - 1)) {
+      2 * from_back
+    } else {
+      0
+    })
 }
 
 // Where the dip that begins at a junction turns back.
@@ -76,7 +80,9 @@ spec fn follows(ladder: Ladder, plan: Plan, junctions: [Spot], path: [Spot]) -> 
       == path_length(ladder, junctions) + dips_from(ladder, plan, junctions, plan.choices.size)
     and (every junction in junctions { has_dipped(ladder, plan, path, junction) })
     and every at in 0..ladder.columns.size {
-      if walks_in(junctions, at) { passes_stops(ladder, path, at, 0, length_of(ladder, at)) }
+      if walks_in(junctions, at) {
+        passes_stops(ladder, path, at, 0, length_of_column(ladder, at))
+      }
     }
 }
 
@@ -138,7 +144,7 @@ proof fn every_stop_is_passed(
 ) {
   require is_well_formed(ladder), is_plan_for(ladder, plan), at < ladder.columns.size
   require is_circuit_of(ladder, plan, junctions), follows(ladder, plan, junctions, path)
-  claim passes_stops(ladder, path, at, 0, length_of(ladder, at))
+  claim passes_stops(ladder, path, at, 0, length_of_column(ladder, at))
 
   spec (front, back) = (Spot { column: at, depth: 0 }, ladder.back_end(at))
   prove if uses_front(ladder, plan, at) {

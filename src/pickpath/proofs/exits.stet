@@ -3,7 +3,7 @@ part of tour
 
 spec fn is_junction(ladder: Ladder, spot: Spot) -> Bool {
   spot.column < ladder.columns.size
-    and (spot.depth == 0 or spot.depth == length_of(ladder, spot.column))
+    and (spot.depth == 0 or spot.depth == length_of_column(ladder, spot.column))
 }
 
 spec fn aisle_times(unwalked: [Unwalked], at: Int) -> Int {
@@ -17,7 +17,7 @@ spec fn front_times(unwalked: [Unwalked], at: Int) -> Int {
 // The back cross aisle runs straight past a column that has no aisle, so its count is kept in the
 // column before.
 spec fn back_times(ladder: Ladder, unwalked: [Unwalked], at: Int) -> Int {
-  kept_at = if length_of(ladder, at) == 0 { at - 1 } else { at }
+  kept_at = if length_of_column(ladder, at) == 0 { at - 1 } else { at }
   if 0 <= kept_at and at < unwalked.size { unwalked[kept_at].back } else { 0 }
 }
 
@@ -36,7 +36,7 @@ spec fn is_on_ladder(ladder: Ladder, unwalked: [Unwalked]) -> Bool {
   last = ladder.columns.size - 1
   unwalked.size == ladder.columns.size
     and (every times in unwalked { times.aisle >= 0 and times.front >= 0 and times.back >= 0 })
-    and (every at, times in unwalked { length_of(ladder, at) > 0 or times.aisle == 0 })
+    and (every at, times in unwalked { length_of_column(ladder, at) > 0 or times.aisle == 0 })
     and front_times(unwalked, last) == 0
     and back_times(ladder, unwalked, last) == 0
 }
@@ -62,7 +62,7 @@ spec fn unwalked_length(ladder: Ladder, unwalked: [Unwalked], end: Int) -> Int {
 }
 
 spec fn length_at(ladder: Ladder, at: Int, times: Unwalked) -> Int {
-  times.aisle * length_of(ladder, at) + across(ladder, at, times.front, times.back)
+  times.aisle * length_of_column(ladder, at) + across(ladder, at, times.front, times.back)
 }
 
 // `after` is `before` less one stretch, which goes between these two junctions.

@@ -40,7 +40,7 @@ spec fn beats(
 ) -> Bool {
   if at >= ladder.columns.size or not can_be_walked(ladder, at, left, way, right) { return true }
 
-  in_column = way_distance(way, length_of(ladder, at))
+  in_column = way_distance(way, length_of_column(ladder, at))
   if at + 1 == ladder.columns.size {
     return right is not :unused or (best is some(found) and found.distance <= in_column)
   }
@@ -60,11 +60,11 @@ spec fn way_distance(way: Way, length: Int) -> Int {
 
 // The first depth in a column that the walk never passes, or else the column's length.
 internal spec fn split(ladder: Ladder, legs: [Leg], at: Int) -> Int {
-  first_unpassed(legs, at, 0, length_of(ladder, at))
+  first_unpassed(legs, at, 0, length_of_column(ladder, at))
 }
 
 internal spec fn goes_through(ladder: Ladder, legs: [Leg], at: Int) -> Bool {
-  length_of(ladder, at) > 0 and split(ladder, legs, at) == length_of(ladder, at)
+  length_of_column(ladder, at) > 0 and split(ladder, legs, at) == length_of_column(ladder, at)
 }
 
 // Whether the walk joins a column's two ends, in it or to the left of it.
@@ -162,7 +162,7 @@ proof fn fewer_times(few: Int, many: Int, length: Int) {
 }
 
 internal proof fn way_is_no_longer(ladder: Ladder, legs: [Leg], at: Size, way: Way) {
-  spec (length, unpassed) = (length_of(ladder, at), split(ladder, legs, at))
+  spec (length, unpassed) = (length_of_column(ladder, at), split(ladder, legs, at))
 
   require is_closed_walk(ladder, legs), comes_down_to(ladder, legs, at, way)
 

@@ -81,7 +81,7 @@ proof fn keeps_up_with_pick(
   reached: Distances,
 ) {
   require picks.size > 0, at == column_of(ladder, picks[picks.size - 1].aisle)
-  require 0 <= picks[picks.size - 1].depth.units <= length_of(ladder, at)
+  require 0 <= picks[picks.size - 1].depth.units <= length_of_column(ladder, at)
   require keeps_up(ladder, picks[..picks.size - 1], at, narrower, reached)
   require is_widened(narrower, picks[picks.size - 1].depth.units, spread)
   claim keeps_up(ladder, picks, at, spread, reached)
@@ -112,7 +112,7 @@ proof fn covers_wider(
   spread: Spread?,
 ) {
   require covers(ladder, legs, at, narrower), is_widened(narrower, depth, spread)
-  require 0 <= depth <= length_of(ladder, at), visits(ladder, legs, at, depth)
+  require 0 <= depth <= length_of_column(ladder, at), visits(ladder, legs, at, depth)
   claim covers(ladder, legs, at, spread)
 
   if narrower is some(seen) {

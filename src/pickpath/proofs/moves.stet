@@ -27,7 +27,7 @@ spec fn is_walkable(ladder: Ladder, at: Size, move: Move) -> Bool {
 // The walk stops at both ends of the spread, and leaves no longer stretch between two stops.
 spec fn covers(ladder: Ladder, legs: [Leg], at: Int, spread: Spread?) -> Bool {
   Spread { first, last, longest_stretch } = spread else return true
-  0 <= first <= last <= length_of(ladder, at)
+  0 <= first <= last <= length_of_column(ladder, at)
     and visits(ladder, legs, at, first)
     and visits(ladder, legs, at, last)
     and every depth in first..last {
@@ -40,14 +40,14 @@ spec fn covers(ladder: Ladder, legs: [Leg], at: Int, spread: Spread?) -> Bool {
 spec data Span { near: Int, far: Int }
 
 spec fn is_around(ladder: Ladder, legs: [Leg], at: Int, depth: Int, span: Span) -> Bool {
-  0 <= span.near <= depth < span.far <= length_of(ladder, at)
+  0 <= span.near <= depth < span.far <= length_of_column(ladder, at)
     and visits(ladder, legs, at, span.near)
     and visits(ladder, legs, at, span.far)
 }
 
 // What `Floor.distance` works out, with no limit on its size.
 spec fn move_length(ladder: Ladder, at: Int, spread: Spread?, move: Move) -> Int? {
-  (try visit_length(move.visit, length_of(ladder, at), spread))
+  (try visit_length(move.visit, length_of_column(ladder, at), spread))
     + across(ladder, at, move.right.front, move.right.back)
 }
 
@@ -68,8 +68,8 @@ spec fn move_between(ladder: Ladder, legs: [Leg], at: Int, visit: Visit) -> Move
 
 spec fn stands_for(ladder: Ladder, legs: [Leg], at: Size, spread: Spread?, visit: Visit) -> Bool {
   is_walkable(ladder, at, move_between(ladder, legs, at, visit))
-    and visit_length(visit, length_of(ladder, at), spread) is some(walked)
-    and walked <= walked_within(legs, at, length_of(ladder, at))
+    and visit_length(visit, length_of_column(ladder, at), spread) is some(walked)
+    and walked <= walked_within(legs, at, length_of_column(ladder, at))
 }
 
 spec fn matching_visit(ladder: Ladder, legs: [Leg], at: Int, spread: Spread?) -> Visit {
@@ -145,7 +145,7 @@ proof fn visit_matches(ladder: Ladder, legs: [Leg], at: Size, spread: Spread?) {
 
 // The walk comes to `near` from the front, and to `far` from the back.
 proof fn dip_matches(ladder: Ladder, legs: [Leg], at: Size, near: Int?, far: Int?, visit: Visit) {
-  spec (length, unpassed) = (length_of(ladder, at), split(ladder, legs, at))
+  spec (length, unpassed) = (length_of_column(ladder, at), split(ladder, legs, at))
 
   require is_closed_walk(ladder, legs),
     stops_only_at_depot(ladder, at),
@@ -178,7 +178,10 @@ spec fn listed(depth: Int?) -> [Int] {
 }
 
 proof fn joins_alike(ladder: Ladder, marked: Ladder, legs: [Leg], at: Int) {
-  require every column in 0..at + 1 { length_of(ladder, column) == length_of(marked, column) }
+  require every column in 0..at + 1 {
+    length_of_column(ladder, column) == length_of_column(marked, column)
+  }
+
   decreases at + 1
   claim joins(ladder, legs, at) == joins(marked, legs, at)
 

@@ -29,8 +29,8 @@ spec fn has_front(path: [Spot], at: Int) -> Bool { comes_to(path, at, 0) }
 
 // A column with no aisle has no junction at the back, so it goes by the column before.
 spec fn has_back(ladder: Ladder, path: [Spot], at: Int) -> Bool {
-  column = if length_of(ladder, at) == 0 { at - 1 } else { at }
-  comes_to(path, column, length_of(ladder, column))
+  column = if length_of_column(ladder, at) == 0 { at - 1 } else { at }
+  comes_to(path, column, length_of_column(ladder, column))
 }
 
 spec fn uses_front(ladder: Ladder, plan: Plan, at: Int) -> Bool {
@@ -109,7 +109,7 @@ spec fn is_all_or_nothing(
   path: [Spot],
   at: Int,
 ) -> Bool {
-  length = length_of(ladder, at)
+  length = length_of_column(ladder, at)
   exits(ladder, unwalked, at, 0)
       == (if has_front(path, at) { 0 } else { exits(ladder, whole, at, 0) })
     and (length == 0
@@ -174,7 +174,7 @@ proof fn nothing_is_left(
   prove every at in 0..whole.size {
     unwalked[at].aisle == 0 and length_at(ladder, at, unwalked[at]) == 0
   } by {
-    prove length_of(ladder, at) == 0 or unwalked[at].back == 0
+    prove length_of_column(ladder, at) == 0 or unwalked[at].back == 0
   }
 }
 

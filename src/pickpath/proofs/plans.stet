@@ -11,7 +11,7 @@ pub spec fn is_plan_for(ladder: Ladder, plan: Plan) -> Bool {
 
 pub spec fn is_choice_for(ladder: Ladder, choices: [Choice], at: Int) -> Bool {
   0 <= at < min(choices.size, ladder.columns.size)
-    and fits(ladder.columns[at], choices[at].way)
+    and is_way_for(ladder.columns[at], choices[at].way)
     and can_be_walked(ladder, at, gap_before(choices, at), choices[at].way, choices[at].gap)
 }
 
@@ -27,7 +27,7 @@ pub spec fn length_of_choices(ladder: Ladder, choices: [Choice]) -> Int {
 }
 
 pub spec fn length_of_choice(ladder: Ladder, at: Int, way: Way, gap: Gap) -> Int {
-  way_distance(way, length_of(ladder, at)) + across(ladder, at, gap.front, gap.back)
+  way_distance(way, length_of_column(ladder, at)) + across(ladder, at, gap.front, gap.back)
 }
 
 // All of the floor from this column on. No plan walks any of it more than twice.
@@ -45,7 +45,7 @@ const longest_plan = 2 * (1 + 2 + 3) * max_total_length.units
 spec fn is_sound(best: Best, ladder: Ladder, at: Int, left: Gap, next: Row) -> Bool {
   Choice { way, gap } = best.choice
   0 <= at < ladder.columns.size
-    and fits(ladder.columns[at], way)
+    and is_way_for(ladder.columns[at], way)
     and can_be_walked(ladder, at, left, way, gap)
     and 0 <= best.distance <= 2 * floor_from(ladder, at) <= longest_plan
     and if at + 1 == ladder.columns.size {
@@ -89,9 +89,10 @@ proof fn front_is_always_open(ladder: Ladder, at: Size, ways: [Way], row: Row, n
 }
 
 proof fn choice_is_small(ladder: Ladder, at: Size, way: Way, gap: Gap) {
-  require is_well_formed(ladder), at < ladder.columns.size, fits(ladder.columns[at], way)
+  require is_well_formed(ladder), at < ladder.columns.size, is_way_for(ladder.columns[at], way)
 
-  claim 0 <= way_distance(way, length_of(ladder, at)), 0 <= across(ladder, at, gap.front, gap.back)
+  claim 0 <= way_distance(way, length_of_column(ladder, at)),
+    0 <= across(ladder, at, gap.front, gap.back)
   claim length_of_choice(ladder, at, way, gap) + 2 * floor_from(ladder, at + 1)
     <= 2 * floor_from(ladder, at)
   claim 0 <= floor_from(ladder, at + 1), 2 * floor_from(ladder, at) <= longest_plan

@@ -6,7 +6,7 @@ import ../picks { Pick }
 import ../route { Point, Step }
 import ../rules { depth_of, is_point, is_route, keeps_to_corridor, offset_of }
 import ./shapes { column_of, extra_columns }
-import ./walks { Leg, is_leg, is_closed_walk, part_from, visits, walked_from }
+import ./walks { Leg, is_closed_walk, is_leg, part_from, visits, walked_from }
 
 pub spec fn is_ladder_of(layout: Layout, picks: [Pick], ladder: Ladder) -> Bool {
   has_shape_of(layout, ladder) and every at, column in ladder.columns {
@@ -20,7 +20,7 @@ pub spec fn is_ladder_of(layout: Layout, picks: [Pick], ladder: Ladder) -> Bool 
 
 spec fn has_shape_of(layout: Layout, ladder: Ladder) -> Bool {
   columns = ladder.columns
-  walks.is_in_order(ladder)
+  walks.has_columns_in_order(ladder)
     and layout.aisles.size <= columns.size <= layout.aisles.size + 1
     and columns[ladder.depot].front_offset == layout.depot.units
     and (every at, aisle in layout.aisles {

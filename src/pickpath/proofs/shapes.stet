@@ -2,10 +2,10 @@
 import ../ladder { Column, Ladder, Way }
 import ../layout { max_total_length }
 import ../picks { Pick }
-import ./walks { is_in_order, length_of }
+import ./walks { has_columns_in_order, length_of_column }
 
 pub spec fn is_well_formed(ladder: Ladder) -> Bool {
-  is_in_order(ladder)
+  has_columns_in_order(ladder)
     and is_small(ladder)
     and ladder.columns[ladder.depot].has_stop_at_front()
     and (every column in ladder.columns { has_stops_in_order(column) })
@@ -47,7 +47,7 @@ pub spec fn is_rising(depths: [Int]) -> Bool {
 
 // It's 1 if the depot has a column of its own.
 pub spec fn extra_columns(ladder: Ladder) -> Int {
-  if length_of(ladder, ladder.depot) == 0 { 1 } else { 0 }
+  if length_of_column(ladder, ladder.depot) == 0 { 1 } else { 0 }
 }
 
 pub spec fn column_of(ladder: Ladder, aisle: Int) -> Int {
@@ -63,7 +63,7 @@ pub spec fn has_every_pick(ladder: Ladder, picks: [Pick]) -> Bool {
 }
 
 // The way stays inside the column, and comes to each of its stops.
-pub spec fn fits(column: Column, way: Way) -> Bool {
+pub spec fn is_way_for(column: Column, way: Way) -> Bool {
   :dips(from_front, from_back) = way else return column.length > 0
   from_front >= 0
     and from_back >= 0

@@ -76,7 +76,7 @@ proof fn stops_here(ladder: Ladder, path: [Spot], at: Size, kept: [Spot]) {
 
 // Two moves with one heading are along one corridor, and add up to a single move.
 proof fn walks_past(ladder: Ladder, path: [Spot], at: Size, kept: [Spot]) {
-  require is_in_order(ladder),
+  require has_columns_in_order(ladder),
     is_closed_path(ladder, path),
     at < path.size,
     is_shortcut(ladder, path, at, kept)

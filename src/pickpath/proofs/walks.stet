@@ -8,7 +8,7 @@ pub data Leg { from: Spot, to: Spot }
 
 // A closed walk from the depot that comes to every stop.
 pub spec fn is_closed_walk(ladder: Ladder, legs: [Leg]) -> Bool {
-  is_in_order(ladder)
+  has_columns_in_order(ladder)
     and (every leg in legs { is_leg(ladder, leg) })
     and (every at, leg in legs { leg.from == position(ladder, legs, at) })
     and position(ladder, legs, legs.size) == ladder.depot_spot()
@@ -17,7 +17,7 @@ pub spec fn is_closed_walk(ladder: Ladder, legs: [Leg]) -> Bool {
     }
 }
 
-pub spec fn is_in_order(ladder: Ladder) -> Bool {
+pub spec fn has_columns_in_order(ladder: Ladder) -> Bool {
   ladder.depot < ladder.columns.size
     and (every column in ladder.columns { column.length >= 0 })
     and every j in 0..ladder.columns.size {
@@ -39,14 +39,14 @@ pub spec fn is_leg(ladder: Ladder, leg: Leg) -> Bool {
 }
 
 pub spec fn is_spot(ladder: Ladder, spot: Spot) -> Bool {
-  spot.column < ladder.columns.size and 0 <= spot.depth <= length_of(ladder, spot.column)
+  spot.column < ladder.columns.size and 0 <= spot.depth <= length_of_column(ladder, spot.column)
 }
 
 spec fn is_at_back(ladder: Ladder, spot: Spot) -> Bool {
-  0 < spot.depth and spot.depth == length_of(ladder, spot.column)
+  0 < spot.depth and spot.depth == length_of_column(ladder, spot.column)
 }
 
-pub spec fn length_of(ladder: Ladder, column: Int) -> Int {
+pub spec fn length_of_column(ladder: Ladder, column: Int) -> Int {
   if 0 <= column < ladder.columns.size { ladder.columns[column].length } else { 0 }
 }
 
@@ -103,14 +103,14 @@ proof fn gap_parity(ladder: Ladder, legs: [Leg], column: Int, done: Int) {
 
 // The line is drawn around the front of a column, as far as `depth`.
 pub proof fn junction_is_even(ladder: Ladder, legs: [Leg], column: Int, depth: Int) {
-  require is_closed_walk(ladder, legs), 0 <= depth < max(length_of(ladder, column), 1)
+  require is_closed_walk(ladder, legs), 0 <= depth < max(length_of_column(ladder, column), 1)
   claim (fronts(legs, column - 1) + passes(legs, column, depth) + fronts(legs, column)) % 2 == 0
 
   junction_parity(ladder, legs, column, depth, legs.size)
 }
 
 proof fn junction_parity(ladder: Ladder, legs: [Leg], column: Int, depth: Int, done: Int) {
-  require is_closed_walk(ladder, legs), 0 <= depth < max(length_of(ladder, column), 1)
+  require is_closed_walk(ladder, legs), 0 <= depth < max(length_of_column(ladder, column), 1)
   require 0 <= done <= legs.size
   decreases done
 
@@ -139,7 +139,7 @@ pub proof fn stop_is_reached(
   high: Int,
 ) {
   require is_closed_walk(ladder, legs), visits(ladder, legs, column, stop)
-  require 0 <= low < stop <= high < length_of(ladder, column)
+  require 0 <= low < stop <= high < length_of_column(ladder, column)
   claim passes(legs, column, low) > 0 or passes(legs, column, high) > 0
 
   if passes(legs, column, low) == 0 and passes(legs, column, high) == 0 {
@@ -221,11 +221,11 @@ pub spec fn across(ladder: Ladder, column: Int, front_times: Int, back_times: In
 }
 
 pub proof fn distance_splits(ladder: Ladder, legs: [Leg], column: Int) {
-  require is_in_order(ladder), 0 <= column < ladder.columns.size
+  require has_columns_in_order(ladder), 0 <= column < ladder.columns.size
   require every leg in legs { is_leg(ladder, leg) }
   decreases legs.size
   claim walked_from(ladder, legs, column)
-    == walked_within(legs, column, length_of(ladder, column))
+    == walked_within(legs, column, length_of_column(ladder, column))
       + across(ladder, column, fronts(legs, column), backs(legs, column))
       + walked_from(ladder, legs, column + 1)
 
@@ -236,7 +236,7 @@ pub proof fn distance_splits(ladder: Ladder, legs: [Leg], column: Int) {
 }
 
 proof fn leg_splits(ladder: Ladder, leg: Leg, column: Int) {
-  require is_in_order(ladder), 0 <= column < ladder.columns.size, is_leg(ladder, leg)
+  require has_columns_in_order(ladder), 0 <= column < ladder.columns.size, is_leg(ladder, leg)
 
   spec in_gap = if not crosses_gap(leg, column) {
     0
@@ -247,7 +247,7 @@ proof fn leg_splits(ladder: Ladder, leg: Leg, column: Int) {
   }
 
   claim part_from(ladder, leg, column)
-    == part_within(leg, column, length_of(ladder, column))
+    == part_within(leg, column, length_of_column(ladder, column))
       + in_gap
       + part_from(ladder, leg, column + 1)
 }
