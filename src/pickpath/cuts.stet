@@ -9,7 +9,7 @@ import ./cart_rules {
 import ./ladder { are_sorted_picks }
 import ./layout { Layout, Length }
 import ./route { Step }
-import ./ruler { Ruler, is_by_aisle }
+import ./ruler { Ruler }
 import ./rules { distance, is_route, no_route_is_shorter }
 
 // The picks for one trip, and the length of their shortest route, in thousandths.

@@ -42,11 +42,12 @@ pub fn Ladder.new(layout: Layout, picks: [Pick]) -> Ladder {
   Ladder { columns, depot }
 }
 
+// They're all in the warehouse, and in order by aisle and then depth.
 pub spec fn are_sorted_picks(layout: Layout, picks: [Pick]) -> Bool {
   (every pick in picks { is_in_warehouse(layout, pick.aisle, pick.depth) })
     and every j in 0..picks.size {
       every i in 0..j {
-        picks[i].aisle != picks[j].aisle or picks[i].depth <= picks[j].depth
+        (picks[i].aisle, picks[i].depth) <= (picks[j].aisle, picks[j].depth)
       }
     }
 }

@@ -85,7 +85,7 @@ internal fn Ruler.new(layout: Layout) -> Ruler {
 // The length of the shortest route for the first pick, for the first two, and so on, in
 // thousandths.
 internal fn Ruler.measure(self, picks: [Pick]) -> List<Int> {
-  proved require are_sorted_picks(@layout, picks), is_by_aisle(picks)
+  proved require are_sorted_picks(@layout, picks)
   claim result.size == picks.size
 
   // No route is shorter. That some route is this short is tested, and checked for each walk.

@@ -23,6 +23,5 @@ proof fn can_be_measured(
   end: Int,
 ) {
   require makes_sense(layout, picks, capacity), is_in_order(picks), 0 <= start <= end <= picks.size
-  claim are_sorted_picks(layout, places_of(picks)[start..end]),
-    is_by_aisle(places_of(picks)[start..end])
+  claim are_sorted_picks(layout, places_of(picks)[start..end])
 }

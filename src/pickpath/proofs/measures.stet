@@ -7,12 +7,6 @@ spec fn is_floor_of(layout: Layout, floor: Floor) -> Bool {
     and floor.ladder.columns.size == layout.aisles.size + extra_columns(floor.ladder)
 }
 
-internal spec fn is_by_aisle(picks: [Pick]) -> Bool {
-  every j in 0..picks.size {
-    every i in 0..j { picks[i].aisle <= picks[j].aisle }
-  }
-}
-
 spec fn is_bound_before(ladder: Ladder, legs: [Leg], at: Int, before: Distances) -> Bool {
   before[Int(gap_after(ladder, legs, at - 1))] is some(walked)
     and walked <= walked_from(ladder, legs, 0) - walked_from(ladder, legs, at)
