@@ -88,7 +88,7 @@ internal fn Ruler.measure(self, picks: [Pick]) -> List<Int> {
   proved require are_sorted_picks(@layout, picks)
   claim result.size == picks.size
 
-  // No route is shorter. That some route is this short is tested, and checked for each walk.
+  // No route is shorter. That some route is this short is tested, and checked for each trip.
   claim every last, length in result {
     no_route_is_shorter(@layout, picks[..last + 1], Length.units(length))
   }

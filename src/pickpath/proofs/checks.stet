@@ -10,7 +10,7 @@ import ./routes { is_ladder_of }
 import ./shapes { extra_columns, is_well_formed }
 import ./walks
 
-// The stops make a closed walk along the corridors, which collects each pick at its place.
+// The stops make a round trip along the corridors, which collects each pick at its place.
 pub spec fn make_a_route(layout: Layout, stops: [Stop], picks: [Pick]) -> Bool {
   (every at, stop in stops { can_step_to(layout, point_before(stops, at), stop) })
     and point_before(stops, stops.size) is :depot

@@ -1,4 +1,4 @@
-// Why Hierholzer's method walks all of a plan's stretches, in one closed walk.
+// Why Hierholzer's method covers all of a plan's stretches, in one closed walk.
 //
 // An even number of stretches meet at each junction, so the picker can only be stuck where the
 // latest loop began. A junction is finished once it has no exits left, so no stretch joins a

@@ -3,7 +3,7 @@
 // The sweep tries all of those.
 part of sweep
 
-// The row's distances are no more than any walk walks from this column on.
+// The row's distances are no more than any walk's from this column on.
 spec fn is_lower_bound(ladder: Ladder, at: Int, row: Row) -> Bool {
   every legs: List<Leg> {
     if is_closed_walk(ladder, legs) { is_bound_for(ladder, legs, at, row) }
@@ -88,7 +88,7 @@ internal spec fn gap_after(ladder: Ladder, legs: [Leg], at: Int) -> Gap {
   if joins(ladder, legs, at) { :both_twice_joined } else { :both_twice_apart }
 }
 
-// The Way that the walk's walking in a column comes down to.
+// The Way that the walk's part in a column comes down to.
 spec fn comes_down_to(ladder: Ladder, legs: [Leg], at: Size, way: Way) -> Bool {
   if at >= ladder.columns.size { return false }
   if not goes_through(ladder, legs, at) {

@@ -1,4 +1,4 @@
-// Why a walk's walking in any column comes down to one of the floor's moves, which crosses the same
+// Why a walk's part in any column comes down to one of the floor's moves, which crosses the same
 // gaps and is no longer. The sweep's lower bound shows that for a ladder that has the picks as its
 // stops, so this makes stops of the two picks where the walk may turn back, and uses that.
 part of ruler

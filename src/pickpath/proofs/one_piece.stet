@@ -1,7 +1,7 @@
 // Why a plan is in one piece, and so what Hierholzer's method has walked when it ends.
 part of tour
 
-// A closed walk that walks all of the plan but its dips, and comes to where each of those begins.
+// A closed walk that covers all of the plan but its dips, and comes to where each of those begins.
 spec fn is_circuit_of(ladder: Ladder, plan: Plan, junctions: [Spot]) -> Bool {
   is_closed_path(ladder, junctions)
     and (every spot in junctions { is_junction(ladder, spot) })
