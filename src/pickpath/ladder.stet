@@ -27,7 +27,6 @@ pub fn Ladder.new(layout: Layout, picks: [Pick]) -> Ladder {
   claim never panics
   claim is_ladder_of(layout, picks, result)
   claim is_well_formed(result), has_every_pick(result, picks)
-  claim result.columns.size == layout.aisles.size + shapes.extra_columns(result)
 
   var columns = aisle_columns(layout, picks)
   front_offset = layout.depot.units

@@ -29,7 +29,7 @@ internal type Ruler {
   before: List<Distances>,  // what's walked before each column
   after: List<Distances>,   // what's walked from each column on
 }
-  claim is_floor(@floor), is_floor_of(@layout, @floor)
+  claim is_floor(@floor), is_ladder_of(@layout, [], @floor.ladder)
   claim @before.size == @after.size == @floor.ladder.columns.size + 1
   claim every at, distances in @before { bounds_walks_before(@floor.ladder, at, distances) }
   claim every at, distances in @after { bounds_walks_after(@floor.ladder, at, distances) }
@@ -155,7 +155,7 @@ fn least_sum(before: Distances, after: Distances) -> Int? {
 }
 
 fn Floor.new(layout: Layout) -> Floor {
-  claim is_floor(result), is_floor_of(layout, result)
+  claim is_floor(result), is_ladder_of(layout, [], result.ladder)
 
   ladder = Ladder.new(layout, [])
   Floor {

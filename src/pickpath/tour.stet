@@ -8,7 +8,7 @@ import ./proofs/paths {
   are_joined, comes_to, distance_between, is_closed_path, is_move_in, is_path, path_length,
   walks_in,
 }
-import ./proofs/shapes { column_of, has_every_pick, is_well_formed }
+import ./proofs/shapes { column_of, has_every_pick, is_well_formed, spot_at }
 import ./proofs/walks { across, has_columns_in_order, is_spot, length_of_column }
 import ./route { Point, Stop }
 import ./rules { apart }

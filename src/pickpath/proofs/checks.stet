@@ -4,10 +4,10 @@ import ../layout { Layout }
 import ../picks { Pick }
 import ../route { Point, Stop }
 import ../rules { apart, depth_of, is_in_warehouse, is_point, offset_of }
-import ../tour { is_stop_on, is_tour, spot_at, spots_of }
+import ../tour { is_stop_on, is_tour, spots_of }
 import ./paths { are_joined, distance_between, path_length }
 import ./routes { is_ladder_of }
-import ./shapes { extra_columns, is_well_formed }
+import ./shapes { is_well_formed, spot_at }
 import ./walks
 
 // The stops make a round trip along the corridors, which collects each pick at its place.
@@ -67,9 +67,7 @@ pub proof fn length_only_grows(layout: Layout, stops: [Stop], early: Int, late: 
 }
 
 spec fn is_drawn_from(layout: Layout, picks: [Pick], ladder: Ladder) -> Bool {
-  is_ladder_of(layout, picks, ladder)
-    and is_well_formed(ladder)
-    and ladder.columns.size == layout.aisles.size + extra_columns(ladder)
+  is_ladder_of(layout, picks, ladder) and is_well_formed(ladder)
 }
 
 pub proof fn tour_is_route(

@@ -2,11 +2,6 @@
 // never falls behind any walk that comes to the run's picks.
 part of ruler
 
-spec fn is_floor_of(layout: Layout, floor: Floor) -> Bool {
-  is_ladder_of(layout, [], floor.ladder)
-    and floor.ladder.columns.size == layout.aisles.size + extra_columns(floor.ladder)
-}
-
 spec fn is_bound_before(ladder: Ladder, legs: [Leg], at: Int, before: Distances) -> Bool {
   before[Int(gap_after(ladder, legs, at - 1))] is some(walked)
     and walked <= walked_from(ladder, legs, 0) - walked_from(ladder, legs, at)

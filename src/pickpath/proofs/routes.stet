@@ -5,14 +5,14 @@ import ../layout { Aisle, Layout, Length }
 import ../picks { Pick }
 import ../route { Point, Step }
 import ../rules { depth_of, is_point, is_route, keeps_to_corridor, offset_of }
-import ./shapes { column_of, extra_columns }
+import ./shapes { column_of, extra_columns, spot_at }
 import ./walks { Leg, is_closed_walk, is_leg, part_from, visits, walked_from }
 
 pub spec fn is_ladder_of(layout: Layout, picks: [Pick], ladder: Ladder) -> Bool {
   has_shape_of(layout, ladder) and every at, column in ladder.columns {
     every depth in column.depths {
       (at == ladder.depot and depth == 0) or any pick in picks {
-        column_at(layout, ladder, pick.aisle - 1) == at and pick.depth.units == depth
+        column_of(ladder, pick.aisle) == at and pick.depth.units == depth
       }
     }
   }
@@ -21,10 +21,10 @@ pub spec fn is_ladder_of(layout: Layout, picks: [Pick], ladder: Ladder) -> Bool 
 spec fn has_shape_of(layout: Layout, ladder: Ladder) -> Bool {
   columns = ladder.columns
   walks.has_columns_in_order(ladder)
-    and layout.aisles.size <= columns.size <= layout.aisles.size + 1
+    and columns.size == layout.aisles.size + extra_columns(ladder)
     and columns[ladder.depot].front_offset == layout.depot.units
     and (every at, aisle in layout.aisles {
-      is_column_of(aisle, columns[column_at(layout, ladder, at)])
+      is_column_of(aisle, columns[column_of(ladder, at + 1)])
     })
     and every j in 0..columns.size {
       every i in 0..j { columns[i].front_offset < columns[j].front_offset }
@@ -43,26 +43,11 @@ pub spec fn has_only_picks(picks: [Pick], aisle: Int, depths: [Int]) -> Bool {
   }
 }
 
-// The column of `layout.aisles[at]`. It's one further on if the depot's own column comes first.
-spec fn column_at(layout: Layout, ladder: Ladder, at: Int) -> Int {
-  if ladder.columns.size > layout.aisles.size and at >= ladder.depot { at + 1 } else { at }
+spec fn leg_of(ladder: Ladder, step: Step) -> Leg {
+  Leg { from: spot_at(ladder, step.from), to: spot_at(ladder, step.to) }
 }
 
-spec fn spot_of(layout: Layout, ladder: Ladder, point: Point) -> Spot {
-  if point is :in_aisle(aisle, depth) and 1 <= aisle <= layout.aisles.size {
-    Spot { column: column_at(layout, ladder, aisle - 1), depth: depth.units }
-  } else {
-    ladder.depot_spot()
-  }
-}
-
-spec fn leg_of(layout: Layout, ladder: Ladder, step: Step) -> Leg {
-  Leg { from: spot_of(layout, ladder, step.from), to: spot_of(layout, ladder, step.to) }
-}
-
-spec fn legs_of(layout: Layout, ladder: Ladder, steps: [Step]) -> [Leg] {
-  steps.map(step => leg_of(layout, ladder, step))
-}
+spec fn legs_of(ladder: Ladder, steps: [Step]) -> [Leg] { steps.map(step => leg_of(ladder, step)) }
 
 pub proof fn bound_carries_over(layout: Layout, picks: [Pick], ladder: Ladder, length: Length) {
   require is_ladder_of(layout, picks, ladder)
@@ -95,7 +80,6 @@ pub proof fn bare_bound_carries_over(
   length: Length,
 ) {
   require is_ladder_of(layout, [], ladder)
-  require ladder.columns.size == layout.aisles.size + extra_columns(ladder)
   require every legs: List<Leg> {
     if is_closed_walk_to(ladder, picks, legs) { length.units <= walked_from(ladder, legs, 0) }
   }
@@ -105,7 +89,7 @@ pub proof fn bare_bound_carries_over(
   prove every steps: List<Step> {
     if is_route(layout, picks, steps) { rules.distance(steps) >= length.units }
   } by {
-    spec legs = legs_of(layout, ladder, steps)
+    spec legs = legs_of(ladder, steps)
     route_is_walk(layout, picks, ladder, steps)
     lengths_agree(layout, ladder, steps)
     prove every pick in picks {
@@ -117,23 +101,23 @@ pub proof fn bare_bound_carries_over(
 }
 
 proof fn route_is_walk(layout: Layout, picks: [Pick], ladder: Ladder, steps: [Step]) {
-  spec legs = legs_of(layout, ladder, steps)
+  spec legs = legs_of(ladder, steps)
 
   require is_ladder_of(layout, picks, ladder), is_route(layout, picks, steps)
 
   claim is_closed_walk(ladder, legs)
 
-  prove every step in steps { is_leg(ladder, leg_of(layout, ladder, step)) }
+  prove every step in steps { is_leg(ladder, leg_of(ladder, step)) }
 
   prove every pick in picks {
-    visits(ladder, legs, column_at(layout, ladder, pick.aisle - 1), pick.depth.units)
+    visits(ladder, legs, column_of(ladder, pick.aisle), pick.depth.units)
   } by {
     pick_is_visited(layout, picks, ladder, steps, pick)
   }
 }
 
 proof fn pick_is_visited(layout: Layout, picks: [Pick], ladder: Ladder, steps: [Step], pick: Pick) {
-  spec (legs, column) = (legs_of(layout, ladder, steps), column_at(layout, ladder, pick.aisle - 1))
+  spec (legs, column) = (legs_of(ladder, steps), column_of(ladder, pick.aisle))
 
   require has_shape_of(layout, ladder), is_route(layout, picks, steps), picks.has(pick)
 
@@ -146,15 +130,15 @@ proof fn pick_is_visited(layout: Layout, picks: [Pick], ladder: Ladder, steps: [
 
 proof fn lengths_agree(layout: Layout, ladder: Ladder, steps: [Step]) {
   require has_shape_of(layout, ladder), every step in steps { keeps_to_corridor(layout, step) }
-  claim walked_from(ladder, legs_of(layout, ladder, steps), 0) == rules.distance(steps)
+  claim walked_from(ladder, legs_of(ladder, steps), 0) == rules.distance(steps)
 
   prove every step in steps {
-    part_from(ladder, leg_of(layout, ladder, step), 0) == step.length.units
+    part_from(ladder, leg_of(ladder, step), 0) == step.length.units
   }
 }
 
 proof fn point_is_spot(layout: Layout, ladder: Ladder, point: Point) {
-  spec spot = spot_of(layout, ladder, point)
+  spec spot = spot_at(ladder, point)
 
   require has_shape_of(layout, ladder), is_point(layout, point)
 

@@ -1,7 +1,8 @@
 // What the sweep and the tour rely on in a ladder, and `Ladder.new` proves.
-import ../ladder { Column, Ladder, Way }
+import ../ladder { Column, Ladder, Spot, Way }
 import ../layout { max_total_length }
 import ../picks { Pick }
+import ../route { Point }
 import ./walks { has_columns_in_order, length_of_column }
 
 pub spec fn is_well_formed(ladder: Ladder) -> Bool {
@@ -50,8 +51,18 @@ pub spec fn extra_columns(ladder: Ladder) -> Int {
   if length_of_column(ladder, ladder.depot) == 0 { 1 } else { 0 }
 }
 
+// Aisles count from 1 and columns from 0. It's one further on if the depot's own column comes
+// first.
 pub spec fn column_of(ladder: Ladder, aisle: Int) -> Int {
   if aisle > ladder.depot { aisle - 1 + extra_columns(ladder) } else { aisle - 1 }
+}
+
+pub spec fn spot_at(ladder: Ladder, point: Point) -> Spot {
+  if point is :in_aisle(aisle, depth) and 0 <= column_of(ladder, aisle) < ladder.columns.size {
+    Spot { column: column_of(ladder, aisle), depth: depth.units }
+  } else {
+    ladder.depot_spot()
+  }
 }
 
 pub spec fn has_every_pick(ladder: Ladder, picks: [Pick]) -> Bool {

@@ -15,14 +15,6 @@ internal spec fn spots_of(ladder: Ladder, stops: [Stop]) -> [Spot] {
   [ladder.depot_spot()] + stops.map(stop => spot_at(ladder, stop.point))
 }
 
-internal spec fn spot_at(ladder: Ladder, point: Point) -> Spot {
-  if point is :in_aisle(aisle, depth) and 0 <= column_of(ladder, aisle) < ladder.columns.size {
-    Spot { column: column_of(ladder, aisle), depth: depth.units }
-  } else {
-    ladder.depot_spot()
-  }
-}
-
 internal spec fn is_stop_on(ladder: Ladder, stop: Stop) -> Bool {
   (if stop.point is :in_aisle(aisle, _) { has_aisle(ladder, aisle) } else { true })
     and every pick in stop.picks { is_at(ladder, pick, spot_at(ladder, stop.point)) }
