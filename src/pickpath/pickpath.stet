@@ -70,16 +70,19 @@ pub fn shortest_route(layout: Layout, picks: [Pick]) -> Route fails PickError {
   route_for_sorted(layout, picks.sorted())
 }
 
-// The same picks in another order give the same route.
+// The same picks in another order give the same route, or the same error.
 pub proof fn order_is_ignored(layout: Layout, picks: [Pick], reordered: [Pick]) {
   require is_permutation(picks, reordered)
-  claim if shortest_route(layout, picks) returns route
-      and shortest_route(layout, reordered) returns other {
-    route == other
+  claim if shortest_route(layout, picks) returns route {
+    shortest_route(layout, reordered) returns other and route == other
+  }
+
+  claim if shortest_route(layout, picks) fails error {
+    shortest_route(layout, reordered) fails other and error == other
   }
 }
 
-// The same picks in another order are refused with the same error.
+// The second half of `order_is_ignored`, under a public name that callers' proofs may use.
 pub proof fn order_is_ignored_in_refusals(layout: Layout, picks: [Pick], reordered: [Pick]) {
   require is_permutation(picks, reordered)
   claim if shortest_route(layout, picks) fails error {
