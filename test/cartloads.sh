@@ -1,12 +1,9 @@
 #!/bin/sh
 # Runs the built program, $PROGRAM, with a cart, on pick lists of real size and far beyond.
 set -eu
+. "$(dirname "$0")/common.sh"
 
-awk 'BEGIN {
-  printf "{\"spacing\": 2.75, \"depot\": 10, \"aisle_lengths\": [50"
-  for (aisle = 2; aisle <= 40; aisle++) printf ", %d", 50 + aisle % 7
-  print "]}"
-}' > layout.json
+write_layout 40
 
 # The picks are in the last few aisles, and their loads go 1, 2, 0, 1, 2, 0.
 # Usage: try_cart AISLES PICKS CAPACITY SECONDS
@@ -23,30 +20,17 @@ try_cart() {
   timeout "$4" "$PROGRAM" --capacity "$3" --load kg layout.json picks > trips
   timeout "$4" "$PROGRAM" --capacity "$3" --load kg layout.json reordered | cmp - trips
 
-  # Every item is picked once.
-  cut -d, -f1 rows | sort > wanted
-  grep -o 'sku[0-9]*' trips | sort | cmp - wanted
+  check_each_item_is_picked_once rows trips
+  check_sums trips
 
-  # Each trip carries what its heading says, which fits the cart, and the lengths add up.
-  awk -v capacity="$3" '
-    function exact(number) { return int(number * 1000 + 0.5) }
-    function expect(holds, what) {
-      if (!holds) { print "line " NR " has the wrong " what ": " $0; exit 1 }
-    }
-
+  # The trips are numbered in order, and each carries what its heading says, which fits the cart.
+  awk_check '
     { gsub(",", "") }
-    $1 == "trip" { expect($2 == ++count, "number"); said = $6; of = $4; carried = walked = 0 }
-    $2 == "along" {
-      walked += exact($1)
-      for (word = 9; word <= NF; word++) carried += substr($word, 4) % 3
-    }
-    $3 == "total" {
-      expect(walked == exact($1), "length")
-      expect(carried == said && carried <= capacity, "load")
-      total += walked
-    }
-    END { expect($1 == "all" && total == exact($3) && count == of, "total") }
-  ' trips
+    $1 == "trip" { expect($2 == ++count, "number"); said = $6; of = $4; carried = 0 }
+    $2 == "along" { for (word = 9; word <= NF; word++) carried += substr($word, 4) % 3 }
+    $3 == "total" { expect(carried == said && carried <= capacity, "load") }
+    END { expect($1 == "all" && count == of, "number of trips") }
+  ' capacity="$3" trips
 }
 
 # These should take under a second. The limit is generous, for a slow or busy machine, but a sweep

@@ -1,12 +1,9 @@
 #!/bin/sh
 # Runs the built program, $PROGRAM, with --decimals, on a list far beyond real size.
 set -eu
+. "$(dirname "$0")/common.sh"
 
-awk 'BEGIN {
-  printf "{\"spacing\": 2.75, \"depot\": 10, \"aisle_lengths\": [50"
-  for (aisle = 2; aisle <= 40; aisle++) printf ", %d", 50 + aisle % 7
-  print "]}"
-}' > layout.json
+write_layout 40
 
 # Most steps are so short that they round to 0, so thousands have to go up for the sums to hold.
 awk 'BEGIN {
@@ -26,21 +23,15 @@ try_decimals() {
   for decimals in 0 1 2; do
     timeout 30 "$PROGRAM" "$@" --decimals "$decimals" layout.json picks > rounded
     without_lengths rounded | cmp - words
+    check_sums rounded
 
-    awk -v decimals="$decimals" -v true_total="$true_total" '
-      function exact(number) { return int(number * 1000 + 0.5) }
-      function expect(holds, what) {
-        if (!holds) { print "line " NR " has the wrong " what ": " $0; exit 1 }
-      }
-
-      BEGIN { unit = 10 ^ (3 - decimals) }
+    # No length has too many places, and the last is the true total, rounded.
+    awk_check '
       NF == 0 || $1 == "trip" { next }
-      { printed = exact($1 == "all" ? $3 : $1); expect(printed % unit == 0, "places") }
-      $2 == "along" { walked += printed }
-      $3 == "total" { expect(printed == walked, "sum"); trips += printed; walked = 0 }
-      $1 == "all" { expect(printed == trips, "sum") }
+      { unit = 10 ^ (3 - decimals); printed = exact($1 == "all" ? $3 : $1) }
+      { expect(printed % unit == 0, "places") }
       END { expect(printed == int(exact(true_total) / unit + 0.5) * unit, "total") }
-    ' rounded
+    ' decimals="$decimals" true_total="$true_total" rounded
   done
 }
 

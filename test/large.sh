@@ -1,14 +1,11 @@
 #!/bin/sh
 # Runs the built program, $PROGRAM, on pick lists of real size and far beyond.
 set -eu
+. "$(dirname "$0")/common.sh"
 
 # Usage: try_size AISLES PICKS SECONDS
 try_size() {
-  awk -v aisles="$1" 'BEGIN {
-    printf "{\"spacing\": 2.75, \"depot\": 10, \"aisle_lengths\": [50"
-    for (aisle = 2; aisle <= aisles; aisle++) printf ", %d", 50 + aisle % 7
-    print "]}"
-  }' > layout.json
+  write_layout "$1"
 
   awk -v aisles="$1" -v picks="$2" 'BEGIN {
     srand(1)
@@ -19,26 +16,15 @@ try_size() {
   { echo item,aisle,depth; sort -r rows; } | timeout "$3" "$PROGRAM" layout.json > reordered
   cmp route reordered
 
-  # Every item is picked once.
-  cut -d, -f1 rows | sort > wanted
-  grep -o 'sku[0-9]*' route | sort > picked
-  cmp wanted picked
-
-  # The printed steps add up to the printed total.
-  awk '
-    { thousandths = int($1 * 1000 + 0.5) }
-    $2 == "along" { sum += thousandths }
-    END { if ($3 != "total" || sum != thousandths) { print "the steps do not add up"; exit 1 } }
-  ' route
-
+  check_each_item_is_picked_once rows route
+  check_sums route
   follow_directions
 }
 
 # Walks the printed route. Each line has to start on the corridor that it names, be as long as it
 # says, and end where its items are. Distances are in thousandths, and x is from aisle 1.
 follow_directions() {
-  awk '
-    function exact(number) { return int(number * 1000 + 0.5) }
+  awk_check '
     function apart(a, b) { return a > b ? a - b : b - a }
     function x_of(aisle) { return (aisle - 1) * 2750 }
     function length_of(aisle) { return aisle == 1 ? 50000 : 50000 + aisle % 7 * 1000 }
@@ -46,9 +32,6 @@ follow_directions() {
       squared = 2750 ^ 2 + (length_of(aisle + 1) - length_of(aisle)) ^ 2
       root = int(sqrt(squared))
       return root * root == squared ? root : root + 1
-    }
-    function expect(holds, what) {
-      if (!holds) { print "line " FNR " has the wrong " what ": " $0; exit 1 }
     }
 
     BEGIN { x = depot = 10000; y = 0 }
