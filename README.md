@@ -1,34 +1,15 @@
 # pickpath
 
-Finds the shortest round trip through warehouse picks in one block of parallel aisles, and always
-breaks ties the same way. It can also split a long list into cartloads. It's a Stet library, with a
-small command.
+In a warehouse, a picker leaves a depot, collects items from the shelves and comes back. pickpath
+finds the shortest such walk in one block of parallel aisles, and always breaks ties the same way.
+It can also split a long list into cartloads. It's a Stet library for warehouse software, with a
+small command that prints directions.
 
-It uses Ratliff and Rosenthal's method, which is exact, and takes time in proportion to the number
-of aisles and picks once they're sorted. The command plans 900 picks in about 3 ms, and a million
-picks in a million aisles in about 4 s and 700 MB.
+## Finding a route
 
-## The warehouse
-
-    back    +-----+-----+-----+   depth = the aisle's length
-            |     |     |     |
-    aisle   1     2     3     4
-            |     |     |     |
-    front   +--D--+-----+-----+   depth = 0
-
-- Aisles are numbered from 1, from the left. Spacing is from the center of one to the next.
-- Aisles have no width. The picker walks on center lines, and reaches the shelves from there.
-- The depot, D, is given by how far it is to the right of aisle 1. It may be in front of an aisle,
-  between two, or beyond the outer ones, so it may be negative.
-- An item is given by its aisle and its depth, which may be at either end.
-- If two neighboring aisles differ in length, the back cross aisle runs straight from the end of one
-  to the end of the other. That distance is rounded up to a thousandth, and "shortest" is measured
-  by those rounded lengths. Nothing else is rounded, unless `--decimals` asks for it in print.
-- Distances are in any one unit, with up to three decimal places.
-
-## The command
-
-Build it with `stet build`, which writes tmp/main, or `stet release`, which writes out/main.
+Build the command with `stet build`, which writes tmp/main, or with `stet release`, which writes
+out/main. Then give it a layout and a pick list. It prints a line for each step, beginning with the
+step's length. Run the examples on this page from the top of the project.
 
     $ cat example/layout.json
     {"aisle_lengths": [20, 20, 20, 20], "spacing": 3, "depot": 1.5}
@@ -55,49 +36,64 @@ Build it with `stet build`, which writes tmp/main, or `stet release`, which writ
      1.5  along the front to the depot
       64  in total
 
-`spacing` may also be a list, with a number for each gap. With no second file, the picks are read
-from standard input. It exits with 1 for a bad layout or pick, 2 for a bad command line or a file
-that can't be read, and 3 if the output couldn't be written, as when a pipe is closed early.
+If the second file is left out or is `-`, the picks are read from standard input. The command exits
+with 1 for a bad layout or pick, 2 for a bad command line or a file that can't be read, and 3 if the
+output couldn't be written, as when a pipe is closed early.
 
-A depth may have an exponent, as in `1.50E+01`, and is judged by its value, as if it were written
-out. So `1.2345e1` is 12.345, and `1e-4` is refused for having four decimal places. An aisle takes no
-exponent.
+It uses Ratliff and Rosenthal's method, which is exact, and takes time in proportion to the number
+of aisles and picks once they're sorted. The command plans 900 picks in about 3 ms, and a million
+picks in a million aisles in about 4 s and 700 MB.
 
-Spaces around a cell are ignored, inside or outside its quotes, and those within a name are kept. A
-space is any character that Unicode calls white space, such as a no-break space, but not CR or LF.
+## The warehouse
 
-A row is empty if every cell, quoted or not, holds nothing or only spaces. It's ignored wherever it
-is, however many cells it has, though line numbers in errors count it. The header is the first row
-that isn't empty.
+    back    +-----+-----+-----+   depth = the aisle's length
+            |     |     |     |
+    aisle   1     2     3     4
+            |     |     |     |
+    front   +--D--+-----+-----+   depth = 0
 
-A row of a pick list is one line. The list is refused if any cell has a line feed or a carriage
-return, even in the header, an empty row or a column that's ignored, since it could be a stray quote
-that has swallowed the picks below it:
+- Aisles are numbered from 1, from the left. Spacing is from the center of one to the next.
+- Aisles have no width. The picker walks on center lines, and reaches the shelves from there.
+- The depot, D, is given by how far it is to the right of aisle 1. It may be in front of an aisle,
+  between two, or beyond the outer ones, so it may be negative.
+- An item is given by its aisle and its depth, which may be at either end.
+- If two neighboring aisles differ in length, the back cross aisle runs straight from the end of one
+  to the end of the other. That distance is rounded up to a thousandth, and "shortest" is measured
+  by those rounded lengths. Nothing else is rounded, unless `--decimals` asks for it in print.
+- Distances are in any one unit, with up to three decimal places.
 
-    pickpath: picks: a cell spans lines, on line 3 (check for a stray quote)
+## The two files
 
-Lines end in LF or CRLF. The list is refused if its header has U+000B, U+000C, U+0085, U+2028 or
-U+2029 anywhere in it, since a list whose lines end in one of those would be read as all header.
-Outside the header, they refuse nothing.
+**The layout** is a JSON object with exactly these three fields.
 
-    pickpath: picks: the header has an unusual line break, on line 1 (a line has to end in LF or CRLF)
+| Field | What it gives |
+|-|-|
+| `aisle_lengths` | A list with the length of each aisle, from the left. There has to be at least one. |
+| `spacing` | The distance between neighboring aisles, as one number, or a list with one for each gap. |
+| `depot` | How far the depot is to the right of aisle 1. |
 
-To write a quote in a cell, put the whole cell in quotes, and double the one inside. These notes are
-`cut to 12"` and a ditto mark:
+Each length and spacing has to be above 0. With the depot's distance from aisle 1, they may add up
+to at most 10^14.
 
-    item,aisle,depth,note
-    pipe,3,8,"cut to 12"""
-    hose,4,2,""""
+**The pick list** is CSV, with a header and then one line for each pick. The header has to name
+these three columns, in any order. Other columns are ignored, unless `--load` names one.
 
-An item whose name has a comma, or begins with a quote, is printed in quotes, with its own quotes
-doubled. So `pick "bolts, hex", nuts` is two items.
+| Column | What it gives |
+|-|-|
+| `item` | The item's name, which can't be blank. |
+| `aisle` | The number of its aisle. |
+| `depth` | How far it is from the front, from 0 to the aisle's length. |
 
-**Two mistakes can't be detected,** and give a route to the wrong place with no warning:
+**Three mistakes can't be detected,** and give a wrong route with no warning:
 
-- A last line that's cut short within a number, since it needs no line ending. `nuts,1,12.5` cut to
-  `nuts,1,1` is read as depth 1.
-- A decimal comma that spills into a column that's ignored. Under the header
-  `item,aisle,depth,note`, the row `nuts,1,12,5` is read as depth 12, with a note of 5.
+- The last line may be cut short within a number, since it needs no line ending. `nuts,1,12.5` cut
+  to `nuts,1,1` is read as depth 1.
+- A decimal comma may spill into a column that's ignored. Under the header `item,aisle,depth,note`,
+  the row `nuts,1,12,5` is read as depth 12, with a note of 5.
+- Rows may be separated by a character that isn't a line break, such as U+001E. The list can then be
+  read as all header, and get a route with no picks.
+
+[The fine points of a pick list](#the-fine-points-of-a-pick-list) are further down.
 
 ## Cartloads
 
@@ -164,9 +160,10 @@ nearest, with a half going up. N is a whole number from 0 to 3, and is 3 by defa
 with 2. Only the printing changes. Routes, trips and ties are settled by the exact lengths, and
 depths, loads and the numbers in errors stay exact. A step that comes out as 0 keeps its line.
 
-    $ cat slanted.json
+    $ cat example/slanted.json
     {"aisle_lengths": [20, 25], "spacing": 3, "depot": 0}
-    $ printf 'item,aisle,depth\nnuts,2,22.24\nbolts,1,18\n' | tmp/main --decimals 1 slanted.json
+    $ printf 'item,aisle,depth\nnuts,2,22.24\nbolts,1,18\n' |
+        tmp/main --decimals 1 example/slanted.json
       18  along aisle 1 to depth 18, pick bolts
        2  along aisle 1 to depth 20
      5.8  along the back to aisle 2
@@ -183,7 +180,7 @@ the trips are fitted to `all trips` in that way, and then each trip's steps to i
 ## The library
 
 The library is the folder src/pickpath, which does no input or output. Copy it into your project,
-and import its module pickpath. This is example/demo.stet:
+and import its module pickpath. You can try this example with `stet run example/demo.stet`.
 
 ```stet
 import /src/pickpath/pickpath { Layout, Pick, shortest_route }
@@ -230,12 +227,53 @@ Cut the floor into stretches at every junction, at every item and at the depot.
 
 None of that depends on the order of the pick list.
 
+## The fine points of a pick list
+
+A depth may have an exponent, as in `1.50E+01`, and is judged by its value, as if it were written
+out. So `1.2345e1` is 12.345, and `1e-4` is refused for having four decimal places. An aisle takes no
+exponent.
+
+Spaces around a cell are ignored, inside or outside its quotes, and those within a name are kept. A
+space is any character that Unicode calls white space, such as a no-break space, but not CR or LF.
+
+A row is empty if every cell, quoted or not, holds nothing or only spaces. It's ignored wherever it
+is, however many cells it has, though line numbers in errors count it. The header is the first row
+that isn't empty.
+
+A row of a pick list is one line. The list is refused if any cell has a line feed or a carriage
+return, even in the header, an empty row or a column that's ignored, since it could be a stray quote
+that has swallowed the picks below it:
+
+    pickpath: picks: a cell spans lines, on line 3 (check for a stray quote)
+
+Lines end in LF or CRLF. The list is refused if its header has U+000B, U+000C, U+0085, U+2028 or
+U+2029 anywhere in it, since a list whose lines end in one of those would be read as all header.
+Outside the header, they refuse nothing.
+
+    pickpath: picks: the header has an unusual line break, on line 1 (a line has to end in LF or CRLF)
+
+To write a quote in a cell, put the whole cell in quotes, and double the one inside. These notes are
+`cut to 12"` and a ditto mark:
+
+    item,aisle,depth,note
+    pipe,3,8,"cut to 12"""
+    hose,4,2,""""
+
+An item whose name has a comma, or begins with a quote, is printed in quotes, with its own quotes
+doubled. So `pick "bolts, hex", nuts` is two items.
+
 ## What's proved, and what's tested
 
-The claims are on `shortest_route`, `plan_trips`, `Layout.new` and `Layout.evenly_spaced`. In
-src/pickpath, rules.stet says what they mean by a route, and cart_rules.stet by a way to cut a list.
-Of the command, only the rounding for `--decimals` is proved. Its claims are on `round_route` and
-`round_trips`, and src/rounding_rules.stet says what they mean.
+It's proved that the library's route is as short as any can be, collects every item, never cuts
+through shelves, adds up to its length, and is the same however the list is ordered.
+
+With a cart, it's proved that every pick is on exactly one trip, and that no trip is overloaded. No
+other way to cut the sorted list walks less, though that also rests on a check that's made on every
+call. That the check always passes is only tested. With `--decimals`, it's proved that rounding
+changes only the lengths, and that they still add up.
+
+Which route or cut wins a tie is only tested. So are reading the two files and printing the
+directions. The rest of this section gives the details.
 
 **Proved of routes and layouts,** for every call of `shortest_route`, `Layout.new` or
 `Layout.evenly_spaced` that doesn't run out of memory
@@ -293,7 +331,8 @@ short for a trip that's chosen, the call panics, and gives no trips.
 - Which of several shortest routes wins, when each item is collected, and where a step ends. The
   rule above is compared with a search of every way to walk up to 4 aisles and 6 picks, and with a
   quicker model of it on up to 150 aisles and 900 picks.
-- Which reason is given for a layout with several faults, the wording of errors, and `show`.
+- Which reason is given for a layout or a file that has several faults, the wording of errors,
+  and `show`.
 - The command's reading, printing and exit codes. Tests follow its directions line by line, on
   random problems and on 100,000 picks, and check each corridor, place, length and item. Drawn
   pick lists have to read back the same however they're spaced and quoted, and short lists of items
@@ -310,6 +349,11 @@ short for a trip that's chosen, the call panics, and gives no trips.
   error, with empty rows anywhere and with any of Unicode's spaces around any cell.
 - That an exponent is read rightly. Drawn numbers are compared with the same ones written out.
 - Speed, against generous time limits.
+
+The claims are on `shortest_route`, `plan_trips`, `Layout.new` and `Layout.evenly_spaced`. In
+src/pickpath, rules.stet says what they mean by a route, and cart_rules.stet by a way to cut a list.
+Of the command, only the rounding for `--decimals` is proved. Its claims are on `round_route` and
+`round_trips`, and src/rounding_rules.stet says what they mean.
 
 The longer proofs are in src/pickpath/proofs and src/rounding_proofs.stet, and each file begins by
 saying what it shows. `stet doc FILE --code` prints a module without its claims and proof steps.

@@ -6,10 +6,10 @@ import ../pickpath/pickpath { Length }
 
 pub const example_layout: [u8] = embed "../../example/layout.json"
 pub const example_picks: [u8] = embed "../../example/picks.csv"
+pub const slanted: [u8] = embed "../../example/slanted.json"
 pub const two_aisles = `{"aisle_lengths": [10, 10], "spacing": 4, "depot": 0}`
 pub const four_aisles = `{"aisle_lengths": [20, 20, 20, 20], "spacing": 3, "depot": 0}`
 pub const long_aisles = `{"aisle_lengths": [100, 100], "spacing": 3, "depot": 0}`
-pub const slanted = `{"aisle_lengths": [20, 25], "spacing": 3, "depot": 0}`
 pub const header = "item,aisle,depth\n"
 pub const header_with_note = "item,aisle,depth,note\n"
 pub const header_with_kg = "item,aisle,depth,kg\n"
