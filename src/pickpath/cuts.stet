@@ -62,6 +62,8 @@ fn best_cuts(layout: Layout, picks: [LoadedPick], capacity: Load) -> List<Cut> {
 
   (ruler, places) = (Ruler.new(layout), without_loads(picks))
   var cuts = List.filled(picks.size + 1, Cut { end: picks.size, length: 0, trip_count: 0 })
+
+  // The search starts from the end of the list, where nothing is left to walk.
   proof nothing_has_no_trips(layout, picks[picks.size..], capacity)
   for start in reverse 0..picks.size {
     // No way to cut the list from a later pick on beats the one that was found for it.

@@ -74,9 +74,6 @@ fn aisle_columns(layout: Layout, picks: [Pick]) -> List<Column> {
 
   for done, pick in picks {
     invariant every at, column in columns { has_only_picks(picks[..done], at + 1, column.depths) }
-    invariant every earlier in picks[..done] {
-      columns[earlier.aisle - 1].depths.has(earlier.depth.units)
-    }
 
     columns[pick.aisle - 1].depths.push(pick.depth.units)
   }

@@ -108,6 +108,7 @@ internal fn Ruler.measure(self, picks: [Pick]) -> List<Int> {
           and at == column_of(@floor.ladder, picks[done - 1].aisle)
       }
 
+      // Passing the columns between two picks never leaves the ruler behind a walk.
       invariant keeps_up(@floor.ladder, picks[..done], at, spread, reached)
 
       reached = @floor.step_right(at, spread, reached)

@@ -55,7 +55,6 @@ internal fn stops_in_order(ladder: Ladder, plan: Plan, picks: [Pick]) -> List<St
   // The path passes every pick, so none is left.
   prove every pick in picks { not is_waiting(waiting, pick) } by {
     spec column = column_of(ladder, pick.aisle)
-    prove passes_stops(ladder, path, column, 0, length_of_column(ladder, column))
     prove comes_to(path, column, pick.depth.units)
   }
 

@@ -84,11 +84,6 @@ proof fn starts_well(ladder: Ladder, plan: Plan, whole: [Unwalked]) {
 
   claim is_under_way(ladder, whole, whole, [depot], [], [depot])
 
-  prove every at in 0..whole.size {
-    back_times(ladder, whole, at) == whole[at].back
-      and (length_of_column(ladder, at) > 0 or whole[at].aisle == 0)
-  }
-
   // The sweep only allows choices that leave an even number of stretches at each junction.
   prove every spot: Spot {
     if is_junction(ladder, spot) { exits(ladder, whole, spot.column, spot.depth) % 2 == 0 }

@@ -128,8 +128,6 @@ proof fn ends_well(
   require is_under_way(ladder, whole, unwalked, [], finished, finished)
   claim is_circuit_of(ladder, plan, finished.reversed())
 
-  prove every at in 0..whole.size { is_all_or_nothing(ladder, whole, unwalked, finished, at) }
-
   nothing_is_left(ladder, plan, whole, unwalked, finished)
   no_length_is_left(ladder, unwalked, unwalked.size)
   dips_make_up_the_rest(ladder, plan, whole, whole.size)
